@@ -1,0 +1,144 @@
+// The outline of groups. It knows who is inside whom, and nothing about settings.
+
+pub type GroupId = Int
+pub type Name = Text where not it.is_blank(), "can't be blank"
+
+// The top group has no parent, and a depth of 0.
+pub data Group { name: Name, parent: GroupId?, depth: Int }
+
+pub type Tree { pub readonly top: GroupId, pub readonly groups: Map<GroupId, Group> }
+  // Every chain of parents ends at the top, so no group is orphaned or inside itself.
+  claim @groups.has(@top)
+  claim every id, group in @groups { (group.parent is none) == (id == @top) }
+  claim every _, group in @groups {
+    group.depth >= 0 and match group.parent {
+      none => group.depth == 0
+      some(parent) => @groups.get(parent) is some(above) and group.depth == above.depth + 1
+    }
+  }
+
+pub fn Tree.new(top: GroupId, take name: Name) -> Tree {
+  claim result.top == top
+
+  var groups = Map<GroupId, Group>()
+  groups[top] = Group { name, parent: none, depth: 0 }
+  Tree { top, groups }
+}
+
+pub fn Tree.has(self, id: GroupId) -> Bool { @groups.has(id) }
+
+pub fn Tree.name(self, id: GroupId) -> Str { @groups[id].name }
+
+pub fn Tree.depth(self, id: GroupId) -> Int { @groups.get(id)?.depth else 0 }
+
+pub fn Tree.parent(self, id: GroupId) -> GroupId? { (try @groups.get(id)).parent }
+
+pub fn Tree.is_bottom_level(self, id: GroupId) -> Bool {
+  claim result == every other, _ in @groups { @parent(other) != id }
+
+  @groups.all((_, group) => group.parent != id)
+}
+
+// A group's branch is the group itself and everything below it.
+pub spec fn in_branch(tree: Tree, id: GroupId, branch: GroupId) -> Bool {
+  decreases tree.depth(id)
+  claim if result { tree.depth(id) >= tree.depth(branch) }
+
+  id == branch or (tree.parent(id) is some(parent) and in_branch(tree, parent, branch))
+}
+
+pub fn Tree.is_in_branch(self, id: GroupId, branch: GroupId) -> Bool {
+  claim result == in_branch(self, id, branch)
+
+  var at = id
+  while at != branch {
+    invariant in_branch(self, at, branch) == in_branch(self, id, branch)
+    decreases @depth(at)
+
+    at = @parent(at) else return false
+  }
+
+  true
+}
+
+pub fn Tree.branch(self, id: GroupId) -> List<GroupId> {
+  @groups.keys().filter(other => @is_in_branch(other, id))
+}
+
+// The groups from the top down to this one.
+pub fn Tree.path(self, id: GroupId) -> List<GroupId> {
+  var path: List<GroupId> = [id]
+  while @parent(path[path.size - 1]) is some(parent) { path.push(parent) }
+  path.reversed()
+}
+
+// Every group, with each one somewhere after its parent.
+pub fn Tree.top_down(self) -> List<GroupId> { @groups.keys().sorted_by(id => @depth(id)) }
+
+pub fn Tree.unused_id(self) -> GroupId {
+  claim not @has(result)
+
+  var id: GroupId = @groups.size + 1
+  while @has(id) { id += 1 }
+  id
+}
+
+pub fn Tree.add(edit self, id: GroupId, parent: GroupId, take name: Name) {
+  require @has(parent) and not @has(id)
+  claim @parent(id) == parent
+  claim every other, group in old @groups { @groups.get(other) == group }
+
+  @groups[id] = Group { name, parent, depth: @depth(parent) + 1 }
+}
+
+pub fn Tree.rename(edit self, id: GroupId, take name: Name) {
+  require @has(id)
+
+  @groups[id].name = name
+}
+
+pub fn Tree.without(self, branch: GroupId) -> Tree {
+  require branch != @top
+  claim every id: GroupId {
+    result.groups.get(id) == if in_branch(self, id, branch) { none } else { @groups.get(id) }
+  }
+
+  Tree { top: @top, groups: @groups.filter((id, _) => not @is_in_branch(id, branch)) }
+}
+
+// Puts a group, with everything below it, under another parent.
+pub data Move { group: GroupId, parent: GroupId }
+
+pub fn Tree.allows(self, move: Move) -> Bool {
+  @has(move.group)
+    and @has(move.parent)
+    and move.group != @top
+    and not @is_in_branch(move.parent, move.group)
+}
+
+pub fn Tree.moved(self, move: Move) -> Tree {
+  require @allows(move)
+  claim every id: GroupId { result.has(id) == @has(id) }
+  claim every id: GroupId {
+    result.parent(id) == if id == move.group { some(move.parent) } else { @parent(id) }
+  }
+
+  shift = @depth(move.parent) + 1 - @depth(move.group)
+  var groups = Map<GroupId, Group>()
+  for id, group in @groups {
+    invariant every other: GroupId { groups.has(other) == (@has(other) and not _rest.has(other)) }
+    invariant every other, placed in groups {
+      placed.parent == (if other == move.group { some(move.parent) } else { @parent(other) })
+        and placed.depth
+          == @depth(other) + if in_branch(self, other, move.group) { shift } else { 0 }
+    }
+
+    groups[id] = Group {
+      name: group.name,
+      parent: if id == move.group { move.parent } else { group.parent },
+      depth: group.depth + if @is_in_branch(id, move.group) { shift } else { 0 },
+    }
+  }
+
+  Tree { top: @top, groups }
+}

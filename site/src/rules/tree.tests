@@ -1,0 +1,30 @@
+// Acme (1) has East (2) and West (3). East has Boston (4), which has Sales (5).
+fn acme() -> Tree {
+  var tree = Tree(1, "Acme")
+  tree.add(2, 1, "East")
+  tree.add(3, 1, "West")
+  tree.add(4, 2, "Boston")
+  tree.add(5, 4, "Sales")
+  tree
+}
+
+expect acme().path(5) == [1, 2, 4, 5]
+expect acme().branch(2) == [2, 4, 5]
+expect acme().top_down().filter(id => acme().is_bottom_level(id)) == [3, 5]
+
+test "a group moves with everything below it" {
+  tree = acme().moved(Move { group: 2, parent: 3 })
+  expect tree.path(5) == [1, 3, 2, 4, 5]
+  expect tree.top_down() == [1, 3, 2, 4, 5]
+}
+
+test "a group can't go inside itself, and the top can't move" {
+  for (group, parent) in [(2, 2), (2, 5), (1, 3), (9, 1), (2, 9)] {
+    expect not acme().allows(Move { group, parent })
+  }
+}
+
+test "removing a group removes its branch, and a new id is still free" {
+  expect acme().without(2).groups.keys() == [1, 3]
+  expect acme().without(2).unused_id() == 4
+}
