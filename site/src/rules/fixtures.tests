@@ -1,0 +1,42 @@
+// Small organizations for the rules' tests.
+import ./setting { Setting, Value }
+import ./tree { GroupId, Tree }
+
+// Group 0 is the top, and group n + 1 is under `parents[n]`.
+pub fn tree_of(parents: [GroupId]) -> Tree {
+  var tree = Tree(0, "Group 0")
+  for at, parent in parents { tree.add(at + 1, parent, "Group {at + 1}") }
+  tree
+}
+
+// The default is "d", and "" stands for an empty value.
+pub fn setting_of(overrides: [(GroupId, Str)]) -> Setting {
+  var setting = Setting { name: "Proxy", default: "d" }
+  for (id, text) in overrides {
+    setting.overrides[id] = if text.is_empty() { :empty } else { :text(text) }
+  }
+
+  setting
+}
+
+// There are few values, so that generated groups often agree with each other or with the default.
+table Choice | text: Str? {
+  inherit    | none
+  empty      | ""
+  a          | "a"
+  b          | "b"
+  default    | "d"
+}
+
+pub data Seed { parent: u8, choice: Choice }
+
+// Builds a group for each seed, the first of which is the top.
+pub fn grow(seeds: [Seed]) -> (Tree, Setting) {
+  var parents = List<GroupId>(), overrides = List<(GroupId, Str)>()
+  for id, seed in seeds {
+    if id > 0 { parents.push(Int(seed.parent) % id) }
+    if seed.choice.text is some(text) { overrides.push((id, text)) }
+  }
+
+  (tree_of(parents), setting_of(overrides))
+}
