@@ -1,0 +1,134 @@
+// What moving a group does to its settings, and how it carries its old values along.
+import ./org { Org }
+import ./setting { Setting, Value, effective }
+import ./tree { GroupId, Move, Name, Tree }
+
+// A move that doesn't carry its values changes this setting for these groups.
+pub data Effect { key setting: Name, before: Value, after: Value, groups: List<GroupId> }
+
+pub fn effects(org: Org, move: Move) -> List<Effect> {
+  require org.tree.allows(move)
+
+  new_tree = org.tree.moved(move)
+  org.settings.filter_map(setting => effect_on(setting, org.tree, new_tree, move))
+}
+
+fn effect_on(setting: Setting, tree: Tree, new_tree: Tree, move: Move) -> Effect? {
+  proved require is_moved(tree, new_tree, move)
+
+  // The preview leaves out no change, and shows none that won't happen.
+  claim every id, _ in tree.groups {
+    if result is some(effect) and effect.groups.has(id) {
+      effective(tree, setting, id) == effect.before
+        and effective(new_tree, setting, id) == effect.after
+    } else {
+      effective(new_tree, setting, id) == effective(tree, setting, id)
+    }
+  } by {
+    changes_with_the_moved_group(setting, tree, new_tree, move, id)
+  }
+
+  claim if result is some(effect) { effect.before != effect.after }
+
+  before = setting.value(tree, move.group)
+  after = setting.value(new_tree, move.group)
+  if before == after { return none }
+  groups = tree.groups.keys().filter(id => setting.value(tree, id) != setting.value(new_tree, id))
+  Effect { setting: setting.name, before, after, groups }
+}
+
+// The group takes whatever its new parent hands down.
+pub fn inheriting(org: Org, move: Move) -> Org {
+  require org.tree.allows(move)
+  claim identical(result.settings, org.settings) and result.tree.parent(move.group) == move.parent
+
+  Org { tree: org.tree.moved(move), settings: org.settings }
+}
+
+// The group gets an override for each value that it would otherwise lose.
+pub fn carrying(org: Org, move: Move) -> Org {
+  require org.tree.allows(move)
+  claim result.tree.parent(move.group) == move.parent
+  claim result.settings.size == org.settings.size
+
+  // No setting changes for any group, at any level, inside or outside the branch that moved.
+  claim every at, setting in org.settings {
+    keeps_values(org.tree, setting, result.tree, result.settings[at])
+  }
+
+  tree = org.tree.moved(move)
+  settings = org.settings.map(setting => carried(setting, org.tree, tree, move))
+  Org { tree, settings }
+}
+
+fn carried(setting: Setting, tree: Tree, new_tree: Tree, move: Move) -> Setting {
+  proved require is_moved(tree, new_tree, move)
+  claim keeps_values(tree, setting, new_tree, result)
+
+  var kept = setting
+  value = setting.value(tree, move.group)
+  if setting.value(new_tree, move.group) != value { kept.overrides[move.group] = value }
+  prove every id: GroupId {
+    effective(new_tree, kept, id) == effective(tree, setting, id)
+  } by {
+    one_override_is_enough(setting, kept, tree, new_tree, move, id)
+  }
+
+  kept
+}
+
+pub spec fn keeps_values(tree: Tree, setting: Setting, new_tree: Tree, kept: Setting) -> Bool {
+  kept.name == setting.name and every id: GroupId {
+    effective(new_tree, kept, id) == effective(tree, setting, id)
+  }
+}
+
+spec fn is_moved(tree: Tree, new_tree: Tree, move: Move) -> Bool {
+  every id: GroupId {
+    new_tree.parent(id) == if id == move.group { some(move.parent) } else { tree.parent(id) }
+  }
+}
+
+proof fn changes_with_the_moved_group(
+  setting: Setting,
+  tree: Tree,
+  new_tree: Tree,
+  move: Move,
+  id: GroupId,
+) {
+  require is_moved(tree, new_tree, move)
+  decreases tree.depth(id)
+  claim if effective(new_tree, setting, id) != effective(tree, setting, id) {
+    effective(tree, setting, id) == effective(tree, setting, move.group)
+      and effective(new_tree, setting, id) == effective(new_tree, setting, move.group)
+  }
+
+  if tree.parent(id) is some(parent) {
+    changes_with_the_moved_group(setting, tree, new_tree, move, parent)
+  }
+}
+
+// If the moved group keeps its value, and nothing else is edited, then every group keeps its value.
+proof fn one_override_is_enough(
+  setting: Setting,
+  kept: Setting,
+  tree: Tree,
+  new_tree: Tree,
+  move: Move,
+  id: GroupId,
+) {
+  require is_moved(tree, new_tree, move) and differs_only_at(setting, kept, move.group)
+  require effective(new_tree, kept, move.group) == effective(tree, setting, move.group)
+  decreases tree.depth(id)
+  claim effective(new_tree, kept, id) == effective(tree, setting, id)
+
+  if tree.parent(id) is some(parent) {
+    one_override_is_enough(setting, kept, tree, new_tree, move, parent)
+  }
+}
+
+spec fn differs_only_at(setting: Setting, kept: Setting, group: GroupId) -> Bool {
+  kept.default == setting.default and every id: GroupId {
+    id == group or kept.overrides.get(id) == setting.overrides.get(id)
+  }
+}
