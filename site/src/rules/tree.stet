@@ -33,10 +33,24 @@ pub fn Tree.depth(self, id: GroupId) -> Int { @groups.get(id)?.depth else 0 }
 
 pub fn Tree.parent(self, id: GroupId) -> GroupId? { (try @groups.get(id)).parent }
 
-pub fn Tree.is_bottom_level(self, id: GroupId) -> Bool {
-  claim result == every other, _ in @groups { @parent(other) != id }
+pub fn Tree.children(self) -> Map<GroupId, List<GroupId>> {
+  var children = Map.of(@groups.keys(), id => (id, List<GroupId>()))
+  for id, group in @groups {
+    if group.parent is some(parent) { children[parent].push(id) }
+  }
 
-  @groups.all((_, group) => group.parent != id)
+  children
+}
+
+// A bottom-level group is one that has no groups inside it, however deep it is.
+pub spec fn at_bottom(tree: Tree, id: GroupId) -> Bool {
+  every _, group in tree.groups { group.parent != id }
+}
+
+pub fn Tree.upper_groups(self) -> Set<GroupId> {
+  claim every id: GroupId { result.has(id) == not at_bottom(self, id) }
+
+  Set.of(@groups.filter_map((_, group) => group.parent))
 }
 
 // A group's branch is the group itself and everything below it.

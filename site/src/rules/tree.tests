@@ -10,7 +10,8 @@ fn acme() -> Tree {
 
 expect acme().path(5) == [1, 2, 4, 5]
 expect acme().branch(2) == [2, 4, 5]
-expect acme().top_down().filter(id => acme().is_bottom_level(id)) == [3, 5]
+expect acme().upper_groups() == Set.of([1, 2, 4])
+expect acme().children()[1] == [2, 3]
 
 test "a group moves with everything below it" {
   tree = acme().moved(Move { group: 2, parent: 3 })

@@ -1,0 +1,92 @@
+// Chooses the value that each group should have, so that the fewest overrides are needed.
+//
+// Nothing here is proved, and nothing needs to be: tidy.stet keeps its promises whatever is chosen.
+// A mistake here could only leave more overrides than necessary.
+import ./setting { Setting, Value }
+import ./tree { GroupId, Tree }
+
+// Costs compare field by field. Of the arrangements with the fewest overrides, the best rewrites
+// the fewest, and then changes the fewest upper groups' values. So a value rises no higher than it
+// has to.
+data Cost { overrides: Int = 0, rewrites: Int = 0, changed_values: Int = 0 }
+Cost is Ordered
+
+fn Cost.plus(self, other: Cost) -> Cost {
+  Cost {
+    overrides: @overrides + other.overrides,
+    rewrites: @rewrites + other.rewrites,
+    changed_values: @changed_values + other.changed_values,
+  }
+}
+
+// The least that a branch can cost, for each thing that its first group could do.
+type Options {
+  best_override: Value,
+  overriding: Cost,
+  // The cost of inheriting each value that's in use somewhere in the branch.
+  inheriting: Map<Value, Cost>,
+  // All other values cost the same. This is none at the bottom level, which can't accept them.
+  inheriting_other: Cost?,
+}
+
+// Returns none if a group that's handed this value does better to override it.
+fn Options.cost_of_inheriting(self, value: Value) -> Cost? {
+  cost = @inheriting.get(value) else try @inheriting_other
+  if cost <= @overriding { cost } else { none }
+}
+
+fn Options.cost_under(self, value: Value) -> Cost { @cost_of_inheriting(value) else @overriding }
+
+fn Options.cost_under_other(self) -> Cost { min(@inheriting_other else @overriding, @overriding) }
+
+fn cost_of_writing(own: Value?, wanted: Value?) -> Cost {
+  Cost { overrides: Int(wanted is not none), rewrites: Int(own != wanted) }
+}
+
+fn options_for(value: Value, own: Value?, children: [Options]) -> Options {
+  var holding = Map<Value, Cost>()
+  for candidate in Set.of([value] + children.flat_map(child => child.inheriting.keys())) {
+    var cost = Cost { changed_values: Int(candidate != value) }
+    for child in children { cost = cost.plus(child.cost_under(candidate)) }
+    holding[candidate] = cost
+  }
+
+  var holding_other = Cost { changed_values: 1 }
+  for child in children { holding_other = holding_other.plus(child.cost_under_other()) }
+
+  overrides = holding.map((held, cost) => (held, cost.plus(cost_of_writing(own, held))))
+  (best_override, overriding) =
+    overrides.min_by(pair => pair.1) else panic("`value` is a candidate")
+  removing = cost_of_writing(own, none)
+  Options {
+    best_override,
+    overriding,
+    inheriting: Map.of_pairs(holding.map((held, cost) => (held, cost.plus(removing)))),
+    inheriting_other: if children.is_empty() { none } else { holding_other.plus(removing) },
+  }
+}
+
+pub fn best_values(tree: Tree, setting: Setting) -> Map<GroupId, Value> {
+  order = tree.top_down()
+  children = tree.children()
+
+  var options = Map<GroupId, Options>()
+  for id in reverse order {
+    below = children[id].map(child => options[child])
+    options[id] = options_for(setting.value(tree, id), setting.overrides.get(id), below)
+  }
+
+  var values = Map<GroupId, Value>()
+  for id in order {
+    above: Value = if tree.parent(id) is some(parent) {
+      values[parent]
+    } else {
+      :text(setting.default)
+    }
+
+    inherits = options[id].cost_of_inheriting(above) is not none
+    values[id] = if inherits { above } else { options[id].best_override }
+  }
+
+  values
+}

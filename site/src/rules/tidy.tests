@@ -1,0 +1,55 @@
+import ./fixtures { Seed, grow, setting_of, tree_of }
+
+// The top has one office, 1, which has the teams 2 to 5.
+fn tidy_office(overrides: [(GroupId, Str)]) -> Setting {
+  tidied_setting(tree_of([0, 1, 1, 1, 1]), setting_of(overrides))
+}
+
+test "a repeated value is lifted, and no higher than it has to be" {
+  expect tidy_office([(2, "a"), (3, "a"), (4, "a"), (5, "a")]) == setting_of([(1, "a")])
+}
+
+test "the odd one out gets an override, so that it keeps its value" {
+  expect tidy_office([(2, "a"), (3, "a"), (4, "a")]) == setting_of([(1, "a"), (5, "d")])
+}
+
+test "an empty value is lifted as an empty value" {
+  expect tidy_office([(2, ""), (3, ""), (4, ""), (5, "")]) == setting_of([(1, "")])
+}
+
+test "a lone empty override stays, though one that repeats its parent goes" {
+  expect tidy_office([(0, "a"), (2, ""), (3, "a")]) == setting_of([(0, "a"), (2, "")])
+}
+
+test "nothing moves unless that saves an override" {
+  expect tidy_office([(2, "a"), (3, "a")]) == setting_of([(2, "a"), (3, "a")])
+}
+
+// Tries every way of giving overrides to the groups from `next` on, and returns the fewest that
+// keep the bottom-level values.
+fn fewest_by_search(tree: Tree, original: Setting, trial: Setting, next: GroupId) -> Int? {
+  if next == tree.groups.size { return trial.overrides.size }
+  is_bottom = tree.groups.all((_, group) => group.parent != next)
+  choices: List<Value?> = [none, :empty, :text("a"), :text("b"), :text("d")]
+  counts = choices.filter_map(choice => {
+    var chosen = trial
+    chosen.set(next, choice)
+    if is_bottom and chosen.value(tree, next) != original.value(tree, next) { return none }
+    fewest_by_search(tree, original, chosen, next + 1)
+  })
+
+  counts.min()
+}
+
+test "no arrangement has fewer overrides" (seeds: [Seed; 7]) {
+  set_time_limit(120s)
+  (tree, setting) = grow(seeds)
+  expect fewest_by_search(tree, setting, setting_of([]), 0)
+    == tidied_setting(tree, setting).overrides.size
+}
+
+test "tidying twice does no more than tidying once" (seeds: List<Seed>) {
+  (tree, setting) = grow(seeds)
+  once = tidied(Org { tree, settings: [setting] })
+  expect tidied(once) == once
+}
