@@ -1,0 +1,73 @@
+// Explains a tidy, by comparing the overrides before and after it.
+import ./org { Org }
+import ./setting { Overrides, Setting, Value }
+import ./tree { GroupId, Name, Tree }
+
+pub type Step =
+  | lifted(value: Value, from: List<GroupId>, to: GroupId)
+  // The group now inherits the same value from `source`, or from the default if that's none.
+  | removed_repeat(value: Value, group: GroupId, source: GroupId?)
+  // An upper group's override went because no bottom-level group needs it any longer.
+  | removed_unneeded(value: Value, group: GroupId)
+  // The group used to inherit this value, and would otherwise lose it.
+  | added(value: Value, group: GroupId)
+
+pub data Report {
+  key setting: Name,
+  count_before: Int,
+  count_after: Int,
+  steps: List<Step>,
+  // These are all upper groups. A group that's put under one later will inherit the new value.
+  changed_groups: List<GroupId>,
+}
+
+// Has a report for each setting that the tidy changed.
+pub fn reports(before: Org, after: Org) -> List<Report> {
+  require before.settings.size == after.settings.size
+
+  var found = List<Report>()
+  for at, setting in before.settings {
+    if setting != after.settings[at] {
+      found.push(compare(before.tree, setting, after.settings[at]))
+    }
+  }
+
+  found
+}
+
+fn compare(tree: Tree, before: Setting, after: Setting) -> Report {
+  Report {
+    setting: before.name,
+    count_before: before.overrides.size,
+    count_after: after.overrides.size,
+    steps: steps_between(tree, before, after),
+    changed_groups: tree.top_down().filter(id => before.value(tree, id) != after.value(tree, id)),
+  }
+}
+
+fn steps_between(tree: Tree, before: Setting, after: Setting) -> List<Step> {
+  var steps = List<Step>()
+  var removed = only_in(tree, before.overrides, after.overrides)
+  for to in only_in(tree, after.overrides, before.overrides) {
+    value = after.overrides[to]
+    from = removed.filter(id => before.overrides[id] == value and after.source(tree, id) == to)
+    removed.retain(id => not from.has(id))
+    steps.push(if from.is_empty() { :added(value, to) } else { :lifted(value, from, to) })
+  }
+
+  for id in removed {
+    value = before.overrides[id]
+    if after.value(tree, id) == value {
+      steps.push(:removed_repeat(value, id, after.source(tree, id)))
+    } else {
+      steps.push(:removed_unneeded(value, id))
+    }
+  }
+
+  steps
+}
+
+// The groups whose override in `these` is missing from `those`, or different there.
+fn only_in(tree: Tree, these: Overrides, those: Overrides) -> List<GroupId> {
+  tree.top_down().filter(id => these.has(id) and these.get(id) != those.get(id))
+}
