@@ -1,0 +1,92 @@
+// The JSON in which an organization is saved, exported and imported.
+import json { Json }
+import ./org { Org }
+import ./setting { Filled, Setting, Value }
+import ./tree { GroupId, Name, Tree }
+
+pub data OrgFile { defaults: Map<Text, Filled>, groups: List<Entry> }
+pub OrgFile is Json
+
+// An override of "" is explicitly empty. A setting that's left out is inherited.
+pub data Entry {
+  id: GroupId,
+  parent: GroupId? = none,
+  name: Name,
+  overrides: Map<Text, Text> = Map(),
+}
+
+pub data BadFile { reason: Text }
+
+pub fn OrgFile.of(org: Org) -> OrgFile {
+  OrgFile {
+    defaults: Map.of(org.settings, setting => (setting.name, setting.default)),
+    groups: org.tree.groups.keys().map(id => entry_for(org, id)),
+  }
+}
+
+fn entry_for(org: Org, id: GroupId) -> Entry {
+  var entry = Entry { id, parent: org.tree.parent(id), name: org.tree.name(id) }
+  for setting in org.settings {
+    match setting.overrides.get(id) {
+      some(:text(text)) => entry.overrides[setting.name] = text
+      some(:empty) => entry.overrides[setting.name] = ""
+      none => {}
+    }
+  }
+
+  entry
+}
+
+pub fn OrgFile.org(self) -> Org fails BadFile {
+  var org = Org { tree: tree_of(@groups) }
+  for name, default in @defaults {
+    if name.is_blank() { fail BadFile { reason: "A setting has no name." } }
+    org.add_setting(name, default)
+  }
+
+  for entry in @groups {
+    for name, text in entry.overrides {
+      if not @defaults.has(name) {
+        fail BadFile { reason: "{entry.name} overrides “{name}”, which has no default." }
+      }
+
+      org.set(name, entry.id, if text.is_empty() { :empty } else { :text(text) })
+    }
+  }
+
+  org
+}
+
+// The entries may come in any order, so this walks down from the top.
+fn tree_of(entries: [Entry]) -> Tree {
+  [top] = entries.filter(entry => entry.parent is none)
+    else fail BadFile { reason: "Exactly one group has to have no parent." }
+
+  children = entries.group_by(entry => entry.parent)
+  var tree = Tree(top.id, top.name), waiting: List<GroupId> = [top.id]
+  while waiting.pop() is some(parent) {
+    for child in children.get(parent) else [] {
+      if tree.has(child.id) {
+        fail BadFile { reason: "Two groups have the id {child.id}." }
+      }
+
+      tree.add(child.id, parent, child.name)
+      waiting.push(child.id)
+    }
+  }
+
+  if entries.first_where(entry => entry.parent is some(parent) and not tree.has(parent))
+      is some(stray) {
+    fail BadFile { reason: "The parents of {stray.name} don't lead up to {top.name}." }
+  }
+
+  tree
+}
+
+pub fn encode(org: Org) -> Text { json.pretty(json.encode(OrgFile.of(org))) }
+
+// It's strict, since a misspelled "overrides" would otherwise be read as inheriting everything.
+pub fn decode(text: Str) -> Org fails BadFile {
+  file = json.decode_strict<OrgFile>(text) catch error { fail BadFile { reason: "{error}" } }
+  file.org()
+}

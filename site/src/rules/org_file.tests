@@ -1,0 +1,46 @@
+import ./fixtures { Seed, grow }
+
+fn with_groups(groups: Str) -> Org {
+  decode(`{"defaults": {"Proxy": "auto"}, "groups": [` + groups + "]}")
+}
+
+fn refusal(groups: Str) -> Text {
+  _ = with_groups(groups) catch bad { return bad.reason }
+  "accepted"
+}
+
+const top = `{"id": 1, "name": "Top"}`
+
+test "an organization reads back as it was, empty values included" (seeds: List<Seed>) {
+  (tree, setting) = grow(seeds)
+  org = Org { tree, settings: [setting, Setting { name: "Banner", default: "Hello" }] }
+  expect decode(encode(org)) == org
+}
+
+test "an empty string is an override, and a child may come before its parent" {
+  org = with_groups(`{"id": 2, "parent": 1, "name": "A", "overrides": {"Proxy": ""}}, ` + top)
+  expect org.settings[0].overrides.get(2) == Value.empty and org.override_count() == 1
+}
+
+test "groups that don't form one tree are refused" {
+  expect refusal("") == "Exactly one group has to have no parent."
+  expect refusal(top + `, {"id": 2, "name": "A"}`) == "Exactly one group has to have no parent."
+  expect refusal(top + `, {"id": 1, "parent": 1, "name": "A"}`) == "Two groups have the id 1."
+  for parent in [2, 9] {
+    expect refusal(top + `, {"id": 2, "name": "A", "parent": ` + "{parent}}")
+      == "The parents of A don't lead up to Top."
+  }
+}
+
+test "an override that can't be understood is refused, and not dropped" {
+  expect refusal(`{"id": 1, "name": "Top", "overrides": {"Prxy": "a"}}`)
+    == "Top overrides “Prxy”, which has no default."
+  expect refusal(`{"id": 1, "name": "Top", "overides": {"Proxy": "a"}}`).contains("overides")
+  expect refusal(`{"id": 1, "name": "Top", "overrides": {"Proxy": null}}`)
+    == `"groups[0].overrides.*": is null`
+}
+
+test "a setting needs a name and a default" {
+  expect decode(`{"defaults": {" ": "a"}, "groups": [` + top + "]}") fails BadFile { .. }
+  expect decode(`{"defaults": {"Proxy": ""}, "groups": [` + top + "]}") fails BadFile { .. }
+}
