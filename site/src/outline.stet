@@ -1,0 +1,79 @@
+// The outline has a row for each group, and a column for each setting.
+import extra/text_order
+import extra/tree_view
+import extra/viewers/trees
+import ./chip { Chip }
+import ./rules/grid
+import ./rules/tree { GroupId, Tree }
+import ./workspace
+
+pub view Outline() {
+  live content = outline_of(workspace.org.tree)
+  live rows = tree_view.tree(
+    @content,
+    selected: "{workspace.selected}",
+    selects_branches: true,
+    on.select: workspace.select(group_id(value)),
+  )
+  live deepest = workspace.org.tree.groups.map((_, group) => group.depth).max() else 0
+
+  <section class="outline" aria-label="Outline">
+    <div class="scroller">
+      <div class="sheet" style.--columns={workspace.org.settings.size} style.--deepest={@deepest}>
+        <Headings/>
+        <tree_view.Rows tree={@rows} label="Groups" class="groups">
+          view row(it) {
+            <tree_view.TreeRow tree={@rows} row={it} data-group={it.id}>
+              <span class="group-name" class.upper={it.is_open is not none}>
+                <span class="clipped">{it.label}</span>
+              </span>
+              <Cells id={group_id(it.id)}/>
+            </tree_view.TreeRow>
+          }
+        </tree_view.Rows>
+      </div>
+    </div>
+    <Legend/>
+  </section>
+}
+
+view Headings() {
+  <div class="headings">
+    <span class="group-heading">"Group"</span>
+    for setting in workspace.org.settings {
+      <span class="cell"><span class="clipped">{setting.name}</span></span>
+    }
+  </div>
+}
+
+view Cells(id: GroupId) {
+  for cell in grid.cells(workspace.org, workspace.org, id) {
+    <span class="cell">
+      <span class="sr-only">"{cell.setting}: "</span>
+      <Chip setting={cell.setting} value={cell.value} kind={cell.kind}/>
+      <span class="sr-only">"({cell.kind.description})"</span>
+    </span>
+  }
+}
+
+view Legend() {
+  <footer class="legend">
+    for kind in [grid.CellKind.own, :inherited] {
+      <span><Chip setting="" value={:text("Value")} kind={kind}/>{kind.description}</span>
+    }
+    <span><Chip setting="" value={:empty}/>"set to nothing, on purpose"</span>
+  </footer>
+}
+
+// Groups with the same parent are listed by name.
+fn outline_of(tree: Tree) -> trees.Tree {
+  var ids = tree.groups.keys()
+  text_order.sort_by(edit ids, id => tree.name(id))
+  trees.from_records(
+    ids,
+    id => trees.Item { id: "{id}", label: tree.name(id), starts_open: true },
+    id => tree.parent(id).map(parent => "{parent}"),
+  )
+}
+
+fn group_id(row_id: Str) -> GroupId { row_id.to_int() else panic("a row's id is its group's") }

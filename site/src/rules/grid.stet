@@ -1,0 +1,46 @@
+// What the outline shows for each group and setting.
+import ./org { Org }
+import ./setting { Setting, Value }
+import ./tree { GroupId, Name }
+
+// The last three appear only in a preview.
+pub table CellKind | description: Str {
+  inherited        | "inherited"
+  own              | "set here"
+  changed          | "would change"
+  written          | "would be written"
+  removed          | "would be removed"
+}
+
+pub data Cell { key setting: Name, value: Value, kind: CellKind }
+
+// `next` is what a previewed change would make of `now`, or else is the same as `now`.
+pub fn cells(now: Org, next: Org, id: GroupId) -> List<Cell> {
+  List.filled_by(now.settings.size, at => {
+    (before, after) = (now.settings[at], next.settings[at])
+    value = after.value(next.tree, id)
+    (shown, kind): (Value, CellKind) = match (before.overrides.get(id), after.overrides.get(id)) {
+      (some(own), none) => (own, :removed)
+      (own, some(_)) => (value, if own == value { :own } else { :written })
+      (none, none) =>
+        (value, if before.value(now.tree, id) == value { :inherited } else { :changed })
+    }
+
+    Cell { setting: before.name, value: shown, kind }
+  })
+}
+
+const hue_count = 6
+
+// Gives each of a setting's values a color from 1 up, so that repeats are easy to spot. The default
+// and the empty value have none.
+pub fn hues(setting: Setting) -> Map<Value, Int> {
+  var texts = Set<Text>()
+  for _, value in setting.overrides {
+    if value is :text(text) and text != setting.default { texts.add(text) }
+  }
+
+  var found = Map<Value, Int>()
+  for at, text in texts.keys().sorted() { found[:text(text)] = at % hue_count + 1 }
+  found
+}

@@ -1,0 +1,17 @@
+// What the page tests share. They all start from the sample, in rules/sample.json.
+import test_tabs { BrowserTab, css }
+
+pub fn name_cell(group: Str) -> Text { css(".group-name .clipped", text: group) }
+
+pub fn totals(tab: BrowserTab) -> Text { tab.texts(css(".totals"))[0] }
+
+pub fn group_names(tab: BrowserTab) -> List<Text> { tab.texts(css(".group-name .clipped")) }
+
+// A group's cells in the outline, as a screen reader says them.
+pub fn row(tab: BrowserTab, group: Str) -> List<Text> {
+  names = group_names(tab)
+  cells = tab.texts(css("[role=treeitem] .cell"))
+  at = names.find(group) else panic("the outline has no such group")
+  width = cells.size / names.size
+  cells[at * width..(at + 1) * width]
+}

@@ -1,0 +1,23 @@
+header {
+  display: flex;
+  flex-wrap: wrap;
+  align-items: center;
+  gap: 0.5rem 0.75rem;
+  padding: 0.625rem 1rem;
+  border-bottom: 1px solid var(--border);
+}
+
+.logo {
+  display: grid;
+  place-items: center;
+  width: 2.25rem;
+  height: 2.25rem;
+  border-radius: 0.625rem;
+  background: var(--primary);
+  color: var(--primary-foreground);
+  font-size: 1.125rem;
+}
+
+hgroup { flex: 1; margin: 0; }
+h1 { margin: 0; font-size: 1rem; line-height: 1.25rem; }
+hgroup p { margin: 0; font-size: 0.8125rem; }
