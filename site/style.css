@@ -6,6 +6,29 @@
   --radius: 8px;
 }
 
+/* The panel beside the outline has the same frame, whatever it's showing. */
+.panel {
+  display: grid;
+  grid-template: minmax(0, 1fr) auto / minmax(0, 1fr);
+  height: 100%;
+  background: var(--sidebar);
+  overflow-wrap: anywhere;
+}
+
+.panel-body { position: relative; overflow: auto; padding: 1.25rem; }
+.panel-body > * + * { margin-top: 1.25rem; }
+.panel h2 { margin: 0.125rem 0 0; font-size: 1.375rem; }
+.panel h3 { margin: 0; font-size: 0.875rem; }
+
+.eyebrow {
+  display: flex;
+  flex-wrap: wrap;
+  align-items: center;
+  gap: 0.25rem;
+  color: var(--muted-foreground);
+  font-size: 0.8125rem;
+}
+
 /* The rest restyles Stet's own parts. Each of our views has its styles beside it in src/. */
 
 /* The sheet around the tree does the scrolling, so that the headings stay over their columns. */
@@ -47,3 +70,5 @@
     1.2rem 0 / calc(var(--depth) * 1.125rem) 100% no-repeat;
   background-color: inherit;
 }
+
+.panel table { --background: var(--sidebar); }

@@ -1,9 +1,46 @@
+import extra/panes { Pane, Panes }
+import ./inspector { Inspector }
 import ./outline { Outline }
 import ./top_bar { TopBar }
+import ./workspace
+
+const narrow_screen = "(max-width: 820px)"
+
+const side_by_side = [
+  Pane { label: "Outline", least: 320 },
+  Pane { label: "Details", size: 440, least: 360 },
+]
+
+const stacked = [Pane { label: "Outline", least: 120 }, Pane { label: "Details", least: 120 }]
+
+var is_narrow = Window.matches_media(narrow_screen)
+
+task follow_window {
+  loop {
+    await Window.wait_for(["resize"])
+    @is_narrow = Window.matches_media(narrow_screen)
+  }
+}
 
 view Page() {
   <div class="app">
     <TopBar/>
-    <main><Outline/></main>
+    <main>
+      <Panes
+        key={@is_narrow}
+        panes={if @is_narrow { stacked } else { side_by_side }}
+        is_stacked={@is_narrow}
+      >
+        view pane(index) {
+          if index == 0 { <Outline/> } else { <Details/> }
+        }
+      </Panes>
+    </main>
   </div>
+}
+
+view Details() {
+  <aside class="panel" aria-label="Details">
+    <Inspector id={workspace.selected}/>
+  </aside>
 }

@@ -15,3 +15,8 @@ pub fn row(tab: BrowserTab, group: Str) -> List<Text> {
   width = cells.size / names.size
   cells[at * width..(at + 1) * width]
 }
+
+pub fn select(tab: BrowserTab, group: Str) { tab.click(name_cell(group)) }
+
+// The selected group's settings, each with its value and where that comes from.
+pub fn values(tab: BrowserTab) -> List<Text> { tab.texts(css(".values tbody tr:has(.value)")) }

@@ -1,0 +1,97 @@
+// Shows each of the selected group's values, and where it came from.
+import fields
+import icons { Icon }
+import extra/data_table
+import ./chip { Chip }
+import ./rules/provenance
+import ./rules/setting { Setting }
+import ./rules/tree { GroupId }
+import ./workspace
+
+data ValueRow { setting: Text }
+ValueRow is fields.Fields
+
+pub view Inspector(id: GroupId) {
+  <div class="panel-body">
+    <header class="panel-heading">
+      <Ancestors id={id}/>
+      <h2>{workspace.name_of(id)}</h2>
+    </header>
+    <Values id={id}/>
+    if workspace.traced is some(setting) { <Trail id={id} setting={setting}/> }
+  </div>
+}
+
+view Ancestors(id: GroupId) {
+  <nav class="eyebrow" aria-label="Groups above">
+    if id == workspace.org.tree.top { "Top group" }
+    for above in workspace.org.tree.path(id) {
+      if above == id { continue }
+      <button class="link" on.click={workspace.select(above)}>{workspace.name_of(above)}</button>
+      <Icon name={icons.chevron_right}/>
+    }
+  </nav>
+}
+
+view Values(id: GroupId) {
+  live columns = [
+    data_table.column("setting", "Setting", sortable: false),
+    data_table.column("value", "Value", sortable: false, has_data: false),
+    data_table.column("source", "Comes from", sortable: false, has_data: false),
+  ]
+  live rows = workspace.org.settings.map(setting => ValueRow { setting: setting.name })
+  live table = data_table.table(@rows, row => row.setting, @columns, is_paged: false)
+
+  <data_table.Table
+    table={@table}
+    label="Values"
+    class="values"
+    cards={false}
+    empty="There are no settings yet."
+  >
+    view cell(row, field) {
+      setting = workspace.org.setting(row.setting) else return
+      is_own = setting.overrides.has(id)
+      match field {
+        "setting" => <button
+          class="plain row-link"
+          aria-current={workspace.traced?.name == setting.name}
+          on.click={workspace.trace_setting(setting.name)}
+        >
+          {setting.name}
+        </button>
+        "value" => <Chip
+          setting={setting.name}
+          value={setting.value(workspace.org.tree, id)}
+          kind={if is_own { :own } else { :inherited }}
+        />
+        else => <span class.muted={not is_own}>
+          {provenance.describe_source(workspace.org.tree, setting, id)}
+        </span>
+      }
+    }
+  </data_table.Table>
+}
+
+view Trail(id: GroupId, setting: Setting) {
+  <section>
+    <h3>"How {workspace.name_of(id)} gets its {setting.name}"</h3>
+    <ol class="trail">
+      for at, level in provenance.levels(workspace.org.tree, setting, id) key at {
+        <li class.sets={level.own is not none} class.wins={level.wins}>
+          <span class="level">
+            if level.group is some(group) { {workspace.name_of(group)} } else { "Default" }
+          </span>
+          if level.own is some(value) {
+            <Chip setting={setting.name} value={value}/>
+            <small>
+              if level.wins { "applies" } else { "overridden" }
+            </small>
+          } else {
+            <small>"inherits"</small>
+          }
+        </li>
+      }
+    </ol>
+  </section>
+}

@@ -1,0 +1,19 @@
+// Where a group's values come from.
+import ./setting { Setting, Value }
+import ./tree { GroupId, Tree }
+
+// One level on the way down to a group. The first is the default, which has no group.
+pub data Level { group: GroupId?, own: Value?, wins: Bool }
+
+pub fn levels(tree: Tree, setting: Setting, id: GroupId) -> List<Level> {
+  source = setting.source(tree, id)
+  default = Level { group: none, own: :text(setting.default), wins: source is none }
+  groups = tree.path(id)
+    .map(group => Level { group, own: setting.overrides.get(group), wins: source == group })
+  [default] + groups
+}
+
+pub fn describe_source(tree: Tree, setting: Setting, id: GroupId) -> Text {
+  source = setting.source(tree, id) else return "Default"
+  if source == id { "Set here" } else { tree.name(source) }
+}
