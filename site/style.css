@@ -11,7 +11,6 @@
   display: grid;
   grid-template: minmax(0, 1fr) auto / minmax(0, 1fr);
   height: 100%;
-  background: var(--sidebar);
   overflow-wrap: anywhere;
 }
 
@@ -28,6 +27,25 @@
   color: var(--muted-foreground);
   font-size: 0.8125rem;
 }
+
+/* Radio buttons, each in a box with whatever explains it. */
+.choices { display: grid; gap: 0.5rem; }
+
+.choice {
+  display: flex;
+  align-items: center;
+  gap: 0.75rem;
+  min-width: 0;
+  padding: 0.25rem 0.75rem;
+  border: 1px solid var(--border);
+  border-radius: var(--radius);
+  background: var(--background);
+}
+
+.choice > label { flex: 1 0 7rem; align-self: stretch; align-items: center; padding-block: 0.625rem; }
+.choice:has(:checked) { border-color: var(--primary); box-shadow: 0 0 0 1px var(--primary); }
+
+dialog { overflow-wrap: anywhere; }
 
 /* The rest restyles Stet's own parts. Each of our views has its styles beside it in src/. */
 
@@ -71,4 +89,5 @@
   background-color: inherit;
 }
 
-.panel table { --background: var(--sidebar); }
+.panel table { min-width: 0 !important; }
+.panel td .icon { color: var(--muted-foreground); }

@@ -1,4 +1,6 @@
 import extra/panes { Pane, Panes }
+import widgets/tooltips
+import ./value_form { ValueForm }
 import ./inspector { Inspector }
 import ./outline { Outline }
 import ./top_bar { TopBar }
@@ -36,6 +38,8 @@ view Page() {
         }
       </Panes>
     </main>
+    if workspace.activity is :filling_in(form) { <OpenForm form={form}/> }
+    <tooltips.Tooltips/>
   </div>
 }
 
@@ -43,4 +47,12 @@ view Details() {
   <aside class="panel" aria-label="Details">
     <Inspector id={workspace.selected}/>
   </aside>
+}
+
+view OpenForm(form: workspace.Form) {
+  match form {
+    :value(group, name) => if workspace.org.setting(name) is some(setting) {
+      <ValueForm key={(group, name)} group={group} setting={setting}/>
+    }
+  }
 }

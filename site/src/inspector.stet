@@ -38,6 +38,7 @@ view Values(id: GroupId) {
     data_table.column("setting", "Setting", sortable: false),
     data_table.column("value", "Value", sortable: false, has_data: false),
     data_table.column("source", "Comes from", sortable: false, has_data: false),
+    data_table.actions_column("Change"),
   ]
   live rows = workspace.org.settings.map(setting => ValueRow { setting: setting.name })
   live table = data_table.table(@rows, row => row.setting, @columns, is_paged: false)
@@ -65,9 +66,17 @@ view Values(id: GroupId) {
           value={setting.value(workspace.org.tree, id)}
           kind={if is_own { :own } else { :inherited }}
         />
-        else => <span class.muted={not is_own}>
+        "source" => <span class.muted={not is_own}>
           {provenance.describe_source(workspace.org.tree, setting, id)}
         </span>
+        else => <button
+          class="ghost icon small"
+          aria-label="Change {setting.name}"
+          data-tip="Change"
+          on.click={workspace.open_form(:value(id, setting.name))}
+        >
+          <Icon name={icons.pencil}/>
+        </button>
       }
     }
   </data_table.Table>

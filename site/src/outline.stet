@@ -48,7 +48,11 @@ view Headings() {
 
 view Cells(id: GroupId) {
   for cell in grid.cells(workspace.org, workspace.org, id) {
-    <span class="cell" on.click={workspace.trace_setting(cell.setting)}>
+    <span
+      class="cell"
+      on.click={workspace.trace_setting(cell.setting)}
+      on.dblclick={workspace.open_form(:value(id, cell.setting))}
+    >
       <span class="sr-only">"{cell.setting}: "</span>
       <Chip setting={cell.setting} value={cell.value} kind={cell.kind}/>
       <span class="sr-only">"({cell.kind.description})"</span>

@@ -20,3 +20,10 @@ pub fn select(tab: BrowserTab, group: Str) { tab.click(name_cell(group)) }
 
 // The selected group's settings, each with its value and where that comes from.
 pub fn values(tab: BrowserTab) -> List<Text> { tab.texts(css(".values tbody tr:has(.value)")) }
+
+pub fn set_value(tab: BrowserTab, group: Str, setting: Str, text: Str) {
+  select(tab, group)
+  tab.click("Change {setting}")
+  tab.type("New value", text)
+  tab.press("enter")
+}

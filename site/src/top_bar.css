@@ -21,3 +21,5 @@ header {
 hgroup { flex: 1; margin: 0; }
 h1 { margin: 0; font-size: 1rem; line-height: 1.25rem; }
 hgroup p { margin: 0; font-size: 0.8125rem; }
+
+.alert { flex-basis: 100%; margin: 0; }

@@ -11,5 +11,28 @@ pub view TopBar() {
       <h1>"Inherited Settings Cleaner"</h1>
       <p class="totals">"{@groups} · {@overrides}"</p>
     </hgroup>
+    <button
+      class="ghost icon"
+      aria-label="Undo"
+      data-tip="Undo"
+      disabled={not workspace.history.can_undo()}
+      on.click={workspace.undo()}
+    >
+      <Icon name={icons.undo_2}/>
+    </button>
+    <button
+      class="ghost icon"
+      aria-label="Redo"
+      data-tip="Redo"
+      disabled={not workspace.history.can_redo()}
+      on.click={workspace.redo()}
+    >
+      <Icon name={icons.redo_2}/>
+    </button>
+    if workspace.is_save_unreadable {
+      <p class="alert warning" role="alert">
+        "What this browser had saved couldn't be read, so this is the sample."
+      </p>
+    }
   </header>
 }

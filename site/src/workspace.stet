@@ -1,12 +1,30 @@
-// The organization that's open, and what's selected in it.
+// The organization that's open, with its history, and what the administrator is doing to it.
+import storage
+import extra/undo as undoing
 import ./rules/grid
+import ./rules/org { Org }
+import ./rules/org_file { OrgFile }
 import ./rules/sample
-import ./rules/tree { GroupId }
+import ./rules/tree { GroupId, Name }
 
-pub var org = sample.northwind()
+pub type Form = value(group: GroupId, setting: Name)
+
+// Any change to the organization ends the activity, so one never refers to a group that has gone.
+pub type Activity = browsing | filling_in(Form)
+
+live saved = storage.slot(
+  "organization",
+  OrgFile.of(sample.northwind()),
+  from_text: org_file.read_saved,
+  on.outside_change: follow_other_tab(),
+)
+
+pub var org = saved_org()
+pub var activity = Activity.browsing
+pub var history = undoing.History<Org>.new(max_steps: 200)
 
 var chosen_group: GroupId? = none
-var chosen_setting = "Proxy"
+var chosen_setting = ""
 
 // The selection falls back to the top if its group has gone.
 pub live selected = if @chosen_group is some(id) and @org.tree.has(id) { id } else { @org.tree.top }
@@ -15,9 +33,46 @@ pub live selected = if @chosen_group is some(id) and @org.tree.has(id) { id } el
 pub live traced = @org.setting(@chosen_setting) else @org.settings.first()
 
 pub live hues = Map.of(@org.settings, setting => (setting.name, grid.hues(setting)))
+pub live is_save_unreadable = @saved.is_unreadable
 
 pub fn select(id: GroupId) { @chosen_group = id }
 
 pub fn trace_setting(name: Str) { @chosen_setting = name }
 
 pub fn name_of(id: GroupId) -> Text { @org.tree.name(id) }
+
+pub fn begin(next: Activity) { @activity = next }
+
+pub fn open_form(form: Form) { @activity = :filling_in(form) }
+
+pub fn browse() { @activity = :browsing }
+
+// Makes a change as one step that can be undone.
+pub fn change(make_change: fn(edit Org)) {
+  @history.change(edit @org, make_change)
+  save()
+}
+
+pub fn undo() {
+  if @history.undo(edit @org) { save() }
+}
+
+pub fn redo() {
+  if @history.redo(edit @org) { save() }
+}
+
+fn save() {
+  browse()
+  @saved.set(OrgFile.of(@org))
+}
+
+fn saved_org() -> Org {
+  @saved.value.org() catch _ { panic("`read_saved` accepted it") }
+}
+
+// The history goes, or Undo would erase the other tab's work.
+fn follow_other_tab() {
+  browse()
+  @org = saved_org()
+  @history.clear()
+}

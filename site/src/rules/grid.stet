@@ -35,12 +35,10 @@ const hue_count = 6
 // Gives each of a setting's values a color from 1 up, so that repeats are easy to spot. The default
 // and the empty value have none.
 pub fn hues(setting: Setting) -> Map<Value, Int> {
-  var texts = Set<Text>()
-  for _, value in setting.overrides {
-    if value is :text(text) and text != setting.default { texts.add(text) }
+  var found = Map<Value, Int>()
+  for text in setting.texts() {
+    if text != setting.default { found[:text(text)] = found.size % hue_count + 1 }
   }
 
-  var found = Map<Value, Int>()
-  for at, text in texts.keys().sorted() { found[:text(text)] = at % hue_count + 1 }
   found
 }

@@ -90,3 +90,10 @@ pub fn decode(text: Str) -> Org fails BadFile {
   file = json.decode_strict<OrgFile>(text) catch error { fail BadFile { reason: "{error}" } }
   file.org()
 }
+
+// Returns none unless the text describes a whole organization.
+pub fn read_saved(text: Str) -> OrgFile? {
+  file = try json.try_decode<OrgFile>(text)
+  _ = file.org() catch _ { return none }
+  file
+}

@@ -17,3 +17,10 @@ pub fn describe_source(tree: Tree, setting: Setting, id: GroupId) -> Text {
   source = setting.source(tree, id) else return "Default"
   if source == id { "Set here" } else { tree.name(source) }
 }
+
+// How many groups' values would change if this group's override became `own`.
+pub fn reach(tree: Tree, setting: Setting, id: GroupId, own: Value?) -> Int {
+  var edited = copy setting
+  edited.set(id, own)
+  tree.branch(id).count(other => edited.value(tree, other) != setting.value(tree, other))
+}

@@ -83,3 +83,13 @@ pub fn Setting.set(edit self, id: GroupId, own: Value?) {
     none => _ = @overrides.swap_remove(id)
   }
 }
+
+// The texts that its overrides have, in order and without repeats.
+pub fn Setting.texts(self) -> List<Filled> {
+  var texts = Set<Filled>()
+  for _, value in @overrides {
+    if value is :text(text) { texts.add(text) }
+  }
+
+  texts.keys().sorted()
+}
