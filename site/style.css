@@ -16,8 +16,21 @@
 
 .panel-body { position: relative; overflow: auto; padding: 1.25rem; }
 .panel-body > * + * { margin-top: 1.25rem; }
-.panel h2 { margin: 0.125rem 0 0; font-size: 1.375rem; }
+.panel h2 { margin: 0.125rem 0 0; font-size: 1.375rem; outline: none; }
 .panel h3 { margin: 0; font-size: 0.875rem; }
+
+.panel-buttons {
+  display: flex;
+  flex-wrap: wrap;
+  align-items: center;
+  justify-content: flex-end;
+  gap: 0.5rem;
+  padding: 0.75rem 1.25rem;
+  border-top: 1px solid var(--border);
+  background: var(--sidebar);
+}
+
+.assurance { display: flex; align-items: center; gap: 0.5rem; margin-bottom: 0; color: var(--success); }
 
 .eyebrow {
   display: flex;

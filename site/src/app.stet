@@ -3,6 +3,7 @@ import widgets/tooltips
 import ./value_form { ValueForm }
 import ./inspector { Inspector }
 import ./outline { Outline }
+import ./tidy_panel { TidyPreview, TidyResult }
 import ./top_bar { TopBar }
 import ./workspace
 
@@ -45,7 +46,11 @@ view Page() {
 
 view Details() {
   <aside class="panel" aria-label="Details">
-    <Inspector id={workspace.selected}/>
+    match workspace.activity {
+      :browsing | :filling_in(_) => <Inspector id={workspace.selected}/>
+      :tidying => <TidyPreview/>
+      :tidied => <TidyResult/>
+    }
   </aside>
 }
 

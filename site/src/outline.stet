@@ -3,6 +3,7 @@ import extra/text_order
 import extra/tree_view
 import extra/viewers/trees
 import ./chip { Chip }
+import ./preview
 import ./rules/grid
 import ./rules/tree { GroupId, Tree }
 import ./workspace
@@ -47,7 +48,7 @@ view Headings() {
 }
 
 view Cells(id: GroupId) {
-  for cell in grid.cells(workspace.org, workspace.org, id) {
+  for cell in grid.cells(workspace.org, preview.org, id) {
     <span
       class="cell"
       on.click={workspace.trace_setting(cell.setting)}
@@ -62,7 +63,7 @@ view Cells(id: GroupId) {
 
 view Legend() {
   <footer class="legend">
-    for kind in [grid.CellKind.own, :inherited] {
+    for kind in preview.marks {
       <span><Chip setting="" value={:text("Value")} kind={kind}/>{kind.description}</span>
     }
     <span><Chip setting="" value={:empty}/>"set to nothing, on purpose"</span>

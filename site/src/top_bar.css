@@ -22,4 +22,13 @@ hgroup { flex: 1; margin: 0; }
 h1 { margin: 0; font-size: 1rem; line-height: 1.25rem; }
 hgroup p { margin: 0; font-size: 0.8125rem; }
 
+.spare {
+  padding-inline: 0.4rem;
+  border-radius: 1rem;
+  background: var(--primary-foreground);
+  color: var(--primary);
+  font-size: 0.75rem;
+  font-weight: 700;
+}
+
 .alert { flex-basis: 100%; margin: 0; }

@@ -1,4 +1,5 @@
 import icons { Icon }
+import ./tidying
 import ./workspace
 
 pub view TopBar() {
@@ -28,6 +29,11 @@ pub view TopBar() {
       on.click={workspace.redo()}
     >
       <Icon name={icons.redo_2}/>
+    </button>
+    <button class="primary" aria-label="Tidy" on.click={workspace.begin(:tidying)}>
+      <Icon name={icons.sparkles}/>
+      "Tidy"
+      if tidying.spare_count > 0 { <span class="spare">"−{tidying.spare_count}"</span> }
     </button>
     if workspace.is_save_unreadable {
       <p class="alert warning" role="alert">

@@ -10,7 +10,7 @@ import ./rules/tree { GroupId, Name }
 pub type Form = value(group: GroupId, setting: Name)
 
 // Any change to the organization ends the activity, so one never refers to a group that has gone.
-pub type Activity = browsing | filling_in(Form)
+pub type Activity = browsing | filling_in(Form) | tidying | tidied
 
 live saved = storage.slot(
   "organization",
@@ -40,6 +40,13 @@ pub fn select(id: GroupId) { @chosen_group = id }
 pub fn trace_setting(name: Str) { @chosen_setting = name }
 
 pub fn name_of(id: GroupId) -> Text { @org.tree.name(id) }
+
+// Joins names as in "Finance, Legal and Robotics".
+pub fn names_of(ids: [GroupId]) -> Text {
+  var names = ids.map(id => name_of(id))
+  last = names.pop() else return ""
+  if names.is_empty() { last } else { "{names.join(", ")} and {last}" }
+}
 
 pub fn begin(next: Activity) { @activity = next }
 

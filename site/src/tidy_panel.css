@@ -1,0 +1,22 @@
+.gauge {
+  height: 0.5rem;
+  margin-block: 0.625rem;
+  overflow: hidden;
+  border-radius: 0.25rem;
+  background: repeating-linear-gradient(135deg, var(--input) 0 1px, var(--muted) 1px 5px);
+}
+
+.gauge > div { height: 100%; background: var(--primary); transition: width 300ms; }
+
+.report { margin-top: 0.875rem; padding-top: 0.875rem; border-top: 1px solid var(--border); }
+.report header { display: flex; align-items: center; justify-content: space-between; gap: 1rem; }
+.report label { font-weight: 600; }
+
+ul { margin: 0; padding: 0; list-style: none; }
+li { display: flex; gap: 0.625rem; margin: 0.375rem 0 0; line-height: 1.5rem; }
+li b { font-weight: 600; }
+li > :global(svg) { flex: none; width: 1rem; height: 1.5rem; color: var(--primary-text); }
+.removal > :global(svg) { color: var(--destructive); }
+.caveat, .caveat > :global(svg) { color: var(--muted-foreground); font-size: 0.8125rem; }
+
+.from-start { justify-content: flex-start; }

@@ -1,0 +1,151 @@
+// Lists what a tidy would do, and afterward what it did.
+import icons { Icon }
+import ./chip { Chip }
+import ./rules/report { Report, Step }
+import ./tidying
+import ./workspace { name_of, names_of }
+
+pub view TidyPreview() {
+  live before = workspace.org.override_count()
+  live after = tidying.outcome.override_count()
+
+  <div class="panel-body">
+    if tidying.proposals.is_empty() {
+      <div class="empty">
+        <Icon name={icons.sparkles}/>
+        <h2 tabindex="-1" autofocus>"Nothing to tidy"</h2>
+        <p>"The bottom-level groups can't get their values from any fewer overrides."</p>
+      </div>
+    } else {
+      <Summary title="Tidy preview" before={@before} after={@after}/>
+      for report in tidying.proposals {
+        is_included = not tidying.skipped.has(report.setting)
+        <ReportCard report={report} is_included={is_included}>
+          <label>
+            <input
+              type="checkbox"
+              aria-label="Tidy {report.setting}"
+              checked={is_included}
+              on.change={tidying.include(report.setting, checked)}
+            />
+            {report.setting}
+          </label>
+        </ReportCard>
+      }
+    }
+  </div>
+  <footer class="panel-buttons">
+    <button on.click={workspace.browse()}>
+      if tidying.proposals.is_empty() { "Close" } else { "Cancel" }
+    </button>
+    if not tidying.proposals.is_empty() {
+      <button class="primary" disabled={@after == @before} on.click={tidying.apply()}>
+        "Apply tidy"
+      </button>
+    }
+  </footer>
+}
+
+pub view TidyResult() {
+  live after = workspace.org.override_count()
+  live before = @after + tidying.done.sum(report => report.count_before - report.count_after)
+
+  <div class="panel-body">
+    <Summary title="Tidied" before={@before} after={@after}/>
+    for report in tidying.done {
+      <ReportCard report={report}><h3>{report.setting}</h3></ReportCard>
+    }
+  </div>
+
+  // These aren't where Apply was, so that a double click doesn't dismiss the list.
+  <footer class="panel-buttons from-start">
+    <button on.click={workspace.browse()}>"Done"</button>
+    <button class="ghost" on.click={workspace.undo()}>"Undo tidy"</button>
+  </footer>
+}
+
+view Summary(title: Str, before: Int, after: Int) {
+  <header>
+    <div class="eyebrow">{title}</div>
+    <h2 tabindex="-1" autofocus>"{before} → {after.with_noun("override", "overrides")}"</h2>
+    <div class="gauge"><div style.width="{after * 100 / max(before, 1)}%"></div></div>
+    <p class="assurance">
+      <Icon name={icons.shield_check}/>"Every bottom-level group keeps all of its values."
+    </p>
+  </header>
+}
+
+view ReportCard(report: Report, is_included: Bool = true, children: view()) {
+  <article class="report">
+    <header>
+      children()
+      <span class="muted number">
+        if is_included { "{report.count_before} → {report.count_after}" } else { "left as it is" }
+      </span>
+    </header>
+    if is_included {
+      <ul>
+        for at, step in report.steps key at { <StepLine setting={report.setting} step={step}/> }
+        if not report.changed_groups.is_empty() {
+          <li class="caveat">
+            <Icon name={icons.info}/>
+            <span>
+              "Above the bottom level, the value changes at {names_of(report.changed_groups)}."
+            </span>
+          </li>
+        }
+      </ul>
+    }
+  </article>
+}
+
+view StepLine(setting: Str, step: Step) {
+  live verb = verb_for(step, workspace.activity is :tidied)
+
+  match step {
+    :lifted(value, from, to) => <li>
+      <Icon name={icons.arrow_up}/>
+      <span>
+        <b>"{@verb} "</b>
+        <Chip setting={setting} value={value}/>
+        " to {name_of(to)} from {names_of(from)}."
+      </span>
+    </li>
+    :added(value, group) => <li>
+      <Icon name={icons.pin}/>
+      <span>
+        <b>"{@verb} "</b>
+        <Chip setting={setting} value={value}/>
+        " at {name_of(group)}, so that it keeps its value."
+      </span>
+    </li>
+    :removed_repeat(value, group, source) => <li class="removal">
+      <Icon name={icons.minus}/>
+      <span>
+        <b>"{@verb} "</b><Chip setting={setting} value={value}/>" from {name_of(group)}, "
+        if source is some(id) {
+          "which inherits it from {name_of(id)}."
+        } else {
+          "since it's the default."
+        }
+      </span>
+    </li>
+    :removed_unneeded(value, group) => <li class="removal">
+      <Icon name={icons.minus}/>
+      <span>
+        <b>"{@verb} "</b>
+        <Chip setting={setting} value={value}/>
+        " from {name_of(group)}, where no bottom-level group needs it."
+      </span>
+    </li>
+  }
+}
+
+table verb_for(step: Step, is_done: Bool) -> Str {
+  :lifted(_, _, _) | false => "Lift"
+  :lifted(_, _, _) | true  => "Lifted"
+  :added(_, _)     | false => "Add"
+  :added(_, _)     | true  => "Added"
+  _                | false => "Remove"
+  _                | true  => "Removed"
+}

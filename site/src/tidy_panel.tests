@@ -1,0 +1,72 @@
+import test_tabs { css, open_tab }
+import ./steps { row, totals }
+
+with test_tabs
+
+const sample_steps: List<Text> = [
+  "Lifted CET to Berlin from Finance, Legal and Robotics.",
+  "Removed Central from Support, which inherits it from Austin.",
+  "Above the bottom level, the value changes at Berlin.",
+  "Lifted French to Montréal from Design and Research.",
+  "Removed German from Legal, which inherits it from Berlin.",
+  "Above the bottom level, the value changes at Montréal.",
+  "Removed eu.proxy from Sales, which inherits it from Europe.",
+  "Lifted 5 min to Europe from Lisbon, Finance, Legal and Robotics.",
+  "Removed 10 min from Europe, where no bottom-level group needs it.",
+  "Removed 15 min from Platform, which inherits it from Northwind.",
+  "Above the bottom level, the value changes at Europe and Berlin.",
+  "Lifted empty to Tokyo from Kiosks, Retail and Showroom.",
+  "Added Staff only at Logistics, so that it keeps its value.",
+  "Above the bottom level, the value changes at Tokyo.",
+]
+
+test "a tidy is previewed in the list and in the outline, and can be canceled" {
+  tab = open_tab("/")
+  expect tab.texts(css(".spare")) == ["−12"]
+  tab.click("Tidy")
+  expect tab.texts(css("h2")) == ["35 → 23 overrides"]
+  expect tab.attribute(css(".gauge > div"), "style") == "width: 65%;"
+  expect tab.texts(css(".report .number")) == ["8 → 5", "7 → 5", "7 → 6", "8 → 3", "5 → 4"]
+  expect tab.texts(css(".report li")) == sample_steps.map(
+    step => step.replace("Lifted", "Lift").replace("Removed", "Remove").replace("Added", "Add")
+  )
+  expect row(tab, "Berlin")[0] == "Time zone: CET (would be written)"
+  expect row(tab, "Berlin")[3] == "Screen lock: 5 min (would change)"
+  expect row(tab, "Retail")[4] == "Login banner: empty (would be removed)"
+
+  tab.click("Cancel")
+  expect row(tab, "Berlin")[0] == "Time zone: UTC (inherited)"
+  expect totals(tab) == "22 groups · 35 overrides"
+}
+
+test "a tidy lists what it did, even after a double click, and is undone in one step" {
+  tab = open_tab("/")
+  tab.click("Tidy")
+  tab.double_click("Apply tidy")
+  expect tab.texts(css("h2")) == ["35 → 23 overrides"]
+  expect tab.texts(css(".report li")) == sample_steps
+  expect totals(tab) == "22 groups · 23 overrides"
+  expect row(tab, "Retail")[4] == "Login banner: empty (inherited)"
+  expect row(tab, "Logistics")[4] == "Login banner: Staff only (set here)"
+
+  tab.click("Undo tidy")
+  expect totals(tab) == "22 groups · 35 overrides" and tab.is_disabled("Undo")
+}
+
+test "a setting that's unticked is left for a later tidy" {
+  tab = open_tab("/")
+  tab.click("Tidy")
+  tab.click("Tidy Screen lock")
+  expect tab.texts(css("h2")) == ["35 → 28 overrides"]
+  tab.click("Apply tidy")
+  expect tab.texts(css(".report h3")) == ["Time zone", "Language", "Proxy", "Login banner"]
+  expect row(tab, "Europe")[3] == "Screen lock: 10 min (set here)"
+
+  tab.click("Tidy")
+  tab.click("Tidy Screen lock")
+  expect tab.is_disabled("Apply tidy")
+  tab.click("Tidy Screen lock")
+  tab.click("Apply tidy")
+  tab.click("Tidy")
+  expect tab.is_visible("Nothing to tidy") and tab.count(css(".spare")) == 0
+}
