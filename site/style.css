@@ -81,6 +81,16 @@ dialog { overflow-wrap: anywhere; }
 .groups .tree-row:hover { background: var(--muted); }
 .groups .tree-row[aria-selected="true"] { background: var(--selected); }
 
+.groups .tree-row.destination::after {
+  content: "";
+  position: absolute;
+  inset: 0 2px;
+  z-index: 1;
+  border: 2px solid var(--primary);
+  border-radius: 0.375rem;
+  pointer-events: none;
+}
+
 .groups .tree-text {
   align-self: stretch;
   align-items: stretch;
@@ -104,3 +114,6 @@ dialog { overflow-wrap: anywhere; }
 
 .panel table { min-width: 0 !important; }
 .panel td .icon { color: var(--muted-foreground); }
+
+/* Toasts stay clear of the panel's buttons. */
+.toasts { --toasts-inset: auto 1rem 4.5rem auto; }

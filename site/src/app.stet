@@ -1,7 +1,9 @@
 import extra/panes { Pane, Panes }
+import widgets/toasts
 import widgets/tooltips
 import ./value_form { ValueForm }
 import ./inspector { Inspector }
+import ./move_panel { MovePanel }
 import ./outline { Outline }
 import ./tidy_panel { TidyPreview, TidyResult }
 import ./top_bar { TopBar }
@@ -40,6 +42,7 @@ view Page() {
       </Panes>
     </main>
     if workspace.activity is :filling_in(form) { <OpenForm form={form}/> }
+    <toasts.ToastList/>
     <tooltips.Tooltips/>
   </div>
 }
@@ -50,6 +53,7 @@ view Details() {
       :browsing | :filling_in(_) => <Inspector id={workspace.selected}/>
       :tidying => <TidyPreview/>
       :tidied => <TidyResult/>
+      :moving(plan) => <MovePanel plan={plan}/>
     }
   </aside>
 }

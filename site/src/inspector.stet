@@ -3,9 +3,11 @@ import fields
 import icons { Icon }
 import extra/data_table
 import ./chip { Chip }
+import ./mover
 import ./rules/provenance
 import ./rules/setting { Setting }
 import ./rules/tree { GroupId }
+import ./tidying
 import ./workspace
 
 data ValueRow { setting: Text }
@@ -13,13 +15,21 @@ ValueRow is fields.Fields
 
 pub view Inspector(id: GroupId) {
   <div class="panel-body">
-    <header class="panel-heading">
+    <header>
       <Ancestors id={id}/>
       <h2>{workspace.name_of(id)}</h2>
     </header>
+    <Actions id={id}/>
     <Values id={id}/>
     if workspace.traced is some(setting) { <Trail id={id} setting={setting}/> }
   </div>
+  <footer class="panel-buttons">
+    if tidying.done.is_empty() {
+      <p class="hint">"Double-click a value to change it."</p>
+    } else {
+      <button on.click={workspace.begin(:tidied)}>"Show what the tidy did"</button>
+    }
+  </footer>
 }
 
 view Ancestors(id: GroupId) {
@@ -31,6 +41,21 @@ view Ancestors(id: GroupId) {
       <Icon name={icons.chevron_right}/>
     }
   </nav>
+}
+
+view Actions(id: GroupId) {
+  live is_top = id == workspace.org.tree.top
+
+  fn start_move() {
+    mover.start(id)
+    Window.focus_match("[role=tree]", 0)
+  }
+
+  <div class="actions">
+    <button class="small" disabled={@is_top} on.click={start_move()}>
+      <Icon name={icons.corner_down_right}/>"Move…"
+    </button>
+  </div>
 }
 
 view Values(id: GroupId) {

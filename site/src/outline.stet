@@ -3,6 +3,7 @@ import extra/text_order
 import extra/tree_view
 import extra/viewers/trees
 import ./chip { Chip }
+import ./mover
 import ./preview
 import ./rules/grid
 import ./rules/tree { GroupId, Tree }
@@ -14,7 +15,7 @@ pub view Outline() {
     @content,
     selected: "{workspace.selected}",
     selects_branches: true,
-    on.select: workspace.select(group_id(value)),
+    on.select: choose(group_id(value)),
   )
   live deepest = workspace.org.tree.groups.map((_, group) => group.depth).max() else 0
 
@@ -24,7 +25,12 @@ pub view Outline() {
         <Headings/>
         <tree_view.Rows tree={@rows} label="Groups" class="groups">
           view row(it) {
-            <tree_view.TreeRow tree={@rows} row={it} data-group={it.id}>
+            <tree_view.TreeRow
+              tree={@rows}
+              row={it}
+              data-group={it.id}
+              class.destination={mover.move?.parent == group_id(it.id)}
+            >
               <span class="group-name" class.upper={it.is_open is not none}>
                 <span class="clipped">{it.label}</span>
               </span>
@@ -68,6 +74,13 @@ view Legend() {
     }
     <span><Chip setting="" value={:empty}/>"set to nothing, on purpose"</span>
   </footer>
+}
+
+// During a move, choosing a row picks the new parent.
+fn choose(id: GroupId) {
+  if mover.plan is not none { return mover.aim(id) }
+  workspace.select(id)
+  workspace.browse()
 }
 
 // Groups with the same parent are listed by name.

@@ -9,8 +9,10 @@ import ./rules/tree { GroupId, Name }
 
 pub type Form = value(group: GroupId, setting: Name)
 
+pub data Plan { group: GroupId, parent: GroupId? = none, carries: Bool = false }
+
 // Any change to the organization ends the activity, so one never refers to a group that has gone.
-pub type Activity = browsing | filling_in(Form) | tidying | tidied
+pub type Activity = browsing | filling_in(Form) | tidying | tidied | moving(Plan)
 
 live saved = storage.slot(
   "organization",

@@ -1,0 +1,60 @@
+// The steps of a move: pick a group, aim it at a new parent, choose whether it carries its values,
+// and make it.
+import widgets/toasts
+import ./rules/moving { Effect }
+import ./rules/tree { GroupId, Move }
+import ./workspace { Plan, name_of }
+
+pub live plan: Plan? = if workspace.activity is :moving(planned) { planned } else { none }
+
+// This is none until the plan has a parent that's both possible and new.
+pub live move: Move? = move_for(try @plan)
+
+pub live effects: List<Effect> = if @move is some(move) {
+  moving.effects(workspace.org, move)
+} else {
+  []
+}
+
+pub live changed_count = @effects.sum(effect => effect.groups.size)
+pub live carries = @plan?.carries else false
+
+pub live outcome = match @move {
+  some(move) if @carries => moving.carrying(workspace.org, move)
+  some(move) => moving.inheriting(workspace.org, move)
+  none => workspace.org
+}
+
+fn move_for(planned: Plan) -> Move? {
+  wanted = Move { group: planned.group, parent: try planned.parent }
+  is_new = workspace.org.tree.parent(wanted.group) != wanted.parent
+  if is_new and workspace.org.tree.allows(wanted) { wanted } else { none }
+}
+
+pub fn start(group: GroupId) {
+  workspace.select(group)
+  workspace.begin(:moving(Plan { group }))
+}
+
+pub fn aim(parent: GroupId?) {
+  if @plan is some(plan) { workspace.begin(:moving(Plan { ..plan, parent })) }
+}
+
+pub fn set_carrying(should_carry: Bool) {
+  if @plan is some(plan) {
+    workspace.begin(:moving(Plan { ..plan, carries: should_carry }))
+  }
+}
+
+pub fn finish() {
+  made = @move else return
+  consequence: Text = if @carries or @changed_count == 0 {
+    "No value changed."
+  } else {
+    "{@changed_count.with_noun("value", "values")} changed."
+  }
+
+  moved = copy @outcome
+  workspace.change(org => org = moved)
+  toasts.show("Moved {name_of(made.group)} into {name_of(made.parent)}. {consequence}")
+}
