@@ -41,6 +41,13 @@
   font-size: 0.8125rem;
 }
 
+@media (max-width: 820px) {
+  .panel-body { padding: 0.75rem 1rem; }
+  .panel-body > * + * { margin-top: 0.75rem; }
+  .panel-buttons { padding: 0.5rem 1rem; }
+  .panel h2 { font-size: 1.125rem; }
+}
+
 /* Radio buttons, each in a box with whatever explains it. */
 .choices { display: grid; gap: 0.5rem; }
 

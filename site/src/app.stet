@@ -1,12 +1,14 @@
 import extra/panes { Pane, Panes }
 import widgets/toasts
 import widgets/tooltips
-import ./value_form { ValueForm }
 import ./inspector { Inspector }
+import ./keys
 import ./move_panel { MovePanel }
 import ./outline { Outline }
+import ./row_drag { DragLabel }
 import ./tidy_panel { TidyPreview, TidyResult }
 import ./top_bar { TopBar }
+import ./value_form { ValueForm }
 import ./workspace
 
 const narrow_screen = "(max-width: 820px)"
@@ -28,7 +30,7 @@ task follow_window {
 }
 
 view Page() {
-  <div class="app">
+  <div class="app" on.keydown={keys.press(event)}>
     <TopBar/>
     <main>
       <Panes
@@ -42,6 +44,7 @@ view Page() {
       </Panes>
     </main>
     if workspace.activity is :filling_in(form) { <OpenForm form={form}/> }
+    <DragLabel/>
     <toasts.ToastList/>
     <tooltips.Tooltips/>
   </div>

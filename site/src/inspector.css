@@ -46,3 +46,7 @@
 .level { flex: 1; min-width: 4rem; }
 .wins .level, .wins small { color: var(--primary-text); font-weight: 600; }
 small { flex: none; width: 4.5rem; color: var(--muted-foreground); text-align: end; }
+
+@media (max-width: 820px) {
+  footer:has(.hint) { display: none; }
+}

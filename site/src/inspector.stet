@@ -25,7 +25,9 @@ pub view Inspector(id: GroupId) {
   </div>
   <footer class="panel-buttons">
     if tidying.done.is_empty() {
-      <p class="hint">"Double-click a value to change it."</p>
+      <p class="hint">
+        "Drag a group onto another to see what a move would change. Double-click a value in the outline to edit it."
+      </p>
     } else {
       <button on.click={workspace.begin(:tidied)}>"Show what the tidy did"</button>
     }

@@ -16,8 +16,8 @@ pub live effects: List<Effect> = if @move is some(move) {
   []
 }
 
-pub live changed_count = @effects.sum(effect => effect.groups.size)
 pub live carries = @plan?.carries else false
+pub live changed_count = if @carries { 0 } else { @effects.sum(effect => effect.groups.size) }
 
 pub live outcome = match @move {
   some(move) if @carries => moving.carrying(workspace.org, move)
@@ -37,7 +37,9 @@ pub fn start(group: GroupId) {
 }
 
 pub fn aim(parent: GroupId?) {
-  if @plan is some(plan) { workspace.begin(:moving(Plan { ..plan, parent })) }
+  if @plan is some(plan) and plan.parent != parent {
+    workspace.begin(:moving(Plan { ..plan, parent }))
+  }
 }
 
 pub fn set_carrying(should_carry: Bool) {
@@ -48,7 +50,7 @@ pub fn set_carrying(should_carry: Bool) {
 
 pub fn finish() {
   made = @move else return
-  consequence: Text = if @carries or @changed_count == 0 {
+  consequence: Text = if @changed_count == 0 {
     "No value changed."
   } else {
     "{@changed_count.with_noun("value", "values")} changed."

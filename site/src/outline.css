@@ -41,6 +41,11 @@
 .group-name { left: var(--indent); }
 .group-name.upper { font-weight: 600; }
 
+.movable { cursor: grab; }
+.grabbing { cursor: grabbing; }
+.group-name :global(svg) { flex: none; color: var(--muted-foreground); visibility: hidden; }
+:global(.tree-row:hover) .movable :global(svg) { visibility: visible; }
+
 .clipped { overflow: hidden; text-overflow: ellipsis; white-space: nowrap; }
 
 .cell {
@@ -53,20 +58,29 @@
   padding-inline: 0.25rem;
 }
 
+/* In a preview, only the cells that it touches keep their color. */
+.previewing .cell :global(:is(.own, .inherited)) { filter: grayscale(0.85); }
+
 .headings .cell { padding-inline: 0.75rem 0.25rem; }
 
+/* It keeps to one line, so that it never grows over the rows in the middle of a drag. */
 .legend {
   display: flex;
-  flex-wrap: wrap;
-  gap: 0.25rem 1.25rem;
+  gap: 1.25rem;
+  overflow: hidden;
+  white-space: nowrap;
   padding: 0.5rem 1rem;
   border-top: 1px solid var(--border);
   color: var(--muted-foreground);
   font-size: 0.8125rem;
 }
 
-.legend > span { display: flex; align-items: center; gap: 0.375rem; }
+.legend > span { display: flex; flex: none; align-items: center; gap: 0.375rem; }
 
 @media (min-width: 1500px) {
   .sheet { --column: 9.5rem; }
+}
+
+@media (max-width: 820px) {
+  .legend { display: none; }
 }

@@ -1,10 +1,12 @@
 // The outline has a row for each group, and a column for each setting.
+import icons { Icon }
 import extra/text_order
 import extra/tree_view
 import extra/viewers/trees
 import ./chip { Chip }
 import ./mover
 import ./preview
+import ./row_drag
 import ./rules/grid
 import ./rules/tree { GroupId, Tree }
 import ./workspace
@@ -19,23 +21,30 @@ pub view Outline() {
   )
   live deepest = workspace.org.tree.groups.map((_, group) => group.depth).max() else 0
 
+  // A closed branch opens when a row is held over it.
+  task open_under_drag {
+    run while row_drag.is_active
+    restart on mover.plan?.parent
+
+    await sleep(700ms)
+    parent = mover.plan?.parent else return
+    position = trees.find(@content, "{parent}") else return
+    if @rows.row(position).is_open == false { @rows.toggle(position) }
+  }
+
   <section class="outline" aria-label="Outline">
-    <div class="scroller">
+    <div
+      id="outline-scroller"
+      class="scroller"
+      class.previewing={workspace.activity is :tidying | :moving(_)}
+      class.grabbing={row_drag.is_active}
+      on.touchmove={if row_drag.is_active { event.prevent_default() }}
+    >
       <div class="sheet" style.--columns={workspace.org.settings.size} style.--deepest={@deepest}>
         <Headings/>
         <tree_view.Rows tree={@rows} label="Groups" class="groups">
           view row(it) {
-            <tree_view.TreeRow
-              tree={@rows}
-              row={it}
-              data-group={it.id}
-              class.destination={mover.move?.parent == group_id(it.id)}
-            >
-              <span class="group-name" class.upper={it.is_open is not none}>
-                <span class="clipped">{it.label}</span>
-              </span>
-              <Cells id={group_id(it.id)}/>
-            </tree_view.TreeRow>
+            <GroupRow rows={@rows} row={it}/>
           }
         </tree_view.Rows>
       </div>
@@ -51,6 +60,24 @@ view Headings() {
       <span class="cell"><span class="clipped">{setting.name}</span></span>
     }
   </div>
+}
+
+view GroupRow(rows: tree_view.tree, row: tree_view.Row) {
+  live id = group_id(row.id)
+
+  <tree_view.TreeRow
+    tree={rows}
+    row={row}
+    data-group={row.id}
+    class.destination={mover.move?.parent == @id}
+    on.pointerdown={row_drag.press(@id, event)}
+  >
+    <span class="group-name" class.upper={row.is_open is not none} class.movable={row.depth > 0}>
+      <span class="clipped">{row.label}</span>
+      <Icon name={icons.grip_vertical}/>
+    </span>
+    <Cells id={@id}/>
+  </tree_view.TreeRow>
 }
 
 view Cells(id: GroupId) {

@@ -7,7 +7,7 @@ pub view TopBar() {
   live overrides = workspace.org.override_count().with_noun("override", "overrides")
 
   <header>
-    <span class="logo wide-only"><Icon name={icons.list_tree}/></span>
+    <span class="logo"><Icon name={icons.list_tree}/></span>
     <hgroup>
       <h1>"Inherited Settings Cleaner"</h1>
       <p class="totals">"{@groups} · {@overrides}"</p>

@@ -1,0 +1,88 @@
+import test_tabs { BrowserTab, css, open_blank_tab, open_tab, wait }
+import ./steps { group_names, name_cell, row, set_value, totals, values }
+
+with test_tabs
+
+fn drag_over(tab: BrowserTab, group: Str) { tab.point_at(name_cell(group), 10.0, 8.0) }
+
+fn hold(tab: BrowserTab, group: Str, over: Str) {
+  drag_over(tab, group)
+  tab.pointer_down()
+  drag_over(tab, over)
+}
+
+fn ancestors(tab: BrowserTab) -> List<Text> { tab.texts(css("nav button")) }
+
+test "the preview follows the drag, and a drop that changes values waits to be confirmed" {
+  tab = open_tab("/")
+  hold(tab, "Support", "Tokyo")
+  expect tab.is_visible("2 values would change.")
+  expect row(tab, "Support")[1] == "Language: Japanese (would change)"
+  drag_over(tab, "Berlin")
+  expect tab.texts(css(".drag-label b")) == ["Support → Berlin"]
+  tab.pointer_up()
+  expect tab.is_visible("4 values would change.") and tab.is_disabled("Undo")
+
+  tab.press("enter")
+  expect values(tab)[1] == "Language German Berlin"
+  tab.press("ctrl+z")
+  expect ancestors(tab) == ["Northwind", "Americas", "Austin"]
+}
+
+test "Shift during a drag carries the values along" {
+  tab = open_tab("/")
+  hold(tab, "Support", "Tokyo")
+  tab.press("Shift")
+  expect row(tab, "Support")[1] == "Language: English (would be written)"
+  tab.pointer_up()
+  expect ancestors(tab) == ["Northwind", "Asia Pacific", "Tokyo"]
+  expect values(tab)[1..3] == ["Language English Set here", "Proxy hq.proxy Set here"]
+  expect totals(tab) == "22 groups · 37 overrides"
+}
+
+test "a drag comes to nothing after Escape, or inside itself, or outside the outline" {
+  tab = open_tab("/")
+  hold(tab, "Austin", "Tokyo")
+  match each(0..3) {
+    0 => tab.press("escape")
+    1 => drag_over(tab, "Support")
+    else => tab.point_at(css("h1"), 5.0, 5.0)
+  }
+
+  tab.pointer_up()
+  expect ancestors(tab) == ["Northwind", "Americas"] and tab.is_disabled("Undo")
+  expect tab.count(css(".drag-label, .changed")) == 0
+}
+
+test "an undo ends a drag" {
+  tab = open_tab("/")
+  set_value(tab, "Europe", "Language", "Latin")
+  hold(tab, "Support", "Montréal")
+  tab.press("ctrl+z")
+  tab.pointer_up()
+  expect ancestors(tab) == ["Northwind", "Americas", "Austin"] and tab.is_disabled("Undo")
+}
+
+test "a closed branch opens when a row is held over it" {
+  tab = open_tab("/")
+  tab.click(css("[data-group='15'] .tree-arrow"))
+  expect not group_names(tab).has("Berlin")
+  hold(tab, "Support", "Europe")
+  wait(1s)
+  expect group_names(tab).has("Berlin")
+}
+
+test "a finger rests on a row to drag it, and the choice to carry comes after the drop" {
+  tab = open_blank_tab()
+  tab.add_touch_screen()
+  tab.resize(390, 800)
+  tab.visit("/")
+  tab.finger_down(name_cell("Platform"), 10.0, 8.0)
+  wait(600ms)
+  tab.finger_move(name_cell("Montréal"), 10.0, 8.0)
+  tab.finger_up()
+  tab.click("Carry the old values")
+  tab.click("Move")
+  expect row(tab, "Platform")[0] == "Time zone: Central (set here)"
+  expect not tab.overflows_horizontally(css("html"))
+}
