@@ -1,6 +1,7 @@
 import extra/panes { Pane, Panes }
 import widgets/toasts
 import widgets/tooltips
+import ./group_form { DeleteForm, NewGroupForm, RenameForm }
 import ./inspector { Inspector }
 import ./keys
 import ./move_panel { MovePanel }
@@ -63,6 +64,9 @@ view Details() {
 
 view OpenForm(form: workspace.Form) {
   match form {
+    :new_group(parent) => <NewGroupForm parent={parent}/>
+    :rename(group) => <RenameForm group={group}/>
+    :delete(group) => <DeleteForm group={group}/>
     :value(group, name) => if workspace.org.setting(name) is some(setting) {
       <ValueForm key={(group, name)} group={group} setting={setting}/>
     }

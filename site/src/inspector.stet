@@ -54,8 +54,15 @@ view Actions(id: GroupId) {
   }
 
   <div class="actions">
+    <button class="small" on.click={workspace.open_form(:new_group(id))}>
+      <Icon name={icons.plus}/>"Add group"
+    </button>
     <button class="small" disabled={@is_top} on.click={start_move()}>
       <Icon name={icons.corner_down_right}/>"Move…"
+    </button>
+    <button class="small ghost" on.click={workspace.open_form(:rename(id))}>"Rename"</button>
+    <button class="small ghost" disabled={@is_top} on.click={workspace.open_form(:delete(id))}>
+      "Delete"
     </button>
   </div>
 }

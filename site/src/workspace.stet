@@ -7,7 +7,11 @@ import ./rules/org_file { OrgFile }
 import ./rules/sample
 import ./rules/tree { GroupId, Name }
 
-pub type Form = value(group: GroupId, setting: Name)
+pub type Form =
+  | value(group: GroupId, setting: Name)
+  | new_group(parent: GroupId)
+  | rename(GroupId)
+  | delete(GroupId)
 
 pub data Plan { group: GroupId, parent: GroupId? = none, carries: Bool = false }
 
