@@ -7,6 +7,7 @@ import ./keys
 import ./move_panel { MovePanel }
 import ./outline { Outline }
 import ./row_drag { DragLabel }
+import ./setting_form { SettingForm }
 import ./tidy_panel { TidyPreview, TidyResult }
 import ./top_bar { TopBar }
 import ./value_form { ValueForm }
@@ -67,6 +68,8 @@ view OpenForm(form: workspace.Form) {
     :new_group(parent) => <NewGroupForm parent={parent}/>
     :rename(group) => <RenameForm group={group}/>
     :delete(group) => <DeleteForm group={group}/>
+    :new_setting => <SettingForm key={0} existing={none}/>
+    :setting(name) => <SettingForm key={name} existing={workspace.org.setting(name)}/>
     :value(group, name) => if workspace.org.setting(name) is some(setting) {
       <ValueForm key={(group, name)} group={group} setting={setting}/>
     }

@@ -37,7 +37,8 @@
   background: inherit;
 }
 
-.group-heading { left: 0; padding-inline-start: 1rem; }
+.group-heading { left: 0; justify-content: space-between; padding-inline: 1rem 0.5rem; }
+.group-heading button { color: var(--primary-text); }
 .group-name { left: var(--indent); }
 .group-name.upper { font-weight: 600; }
 
@@ -62,6 +63,7 @@
 .previewing .cell :global(:is(.own, .inherited)) { filter: grayscale(0.85); }
 
 .headings .cell { padding-inline: 0.75rem 0.25rem; }
+.headings .cell:hover { background: var(--muted); color: var(--foreground); }
 
 /* It keeps to one line, so that it never grows over the rows in the middle of a drag. */
 .legend {

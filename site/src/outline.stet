@@ -55,9 +55,25 @@ pub view Outline() {
 
 view Headings() {
   <div class="headings">
-    <span class="group-heading">"Group"</span>
+    <span class="group-heading">
+      "Group"
+      <button
+        class="ghost small"
+        aria-label="Add setting"
+        on.click={workspace.open_form(:new_setting)}
+      >
+        <Icon name={icons.plus}/>"Setting"
+      </button>
+    </span>
     for setting in workspace.org.settings {
-      <span class="cell"><span class="clipped">{setting.name}</span></span>
+      <button
+        class="plain cell"
+        aria-label="Edit the {setting.name} setting"
+        data-tip="{setting.name} defaults to {setting.default}. Click to edit."
+        on.click={workspace.open_form(:setting(setting.name))}
+      >
+        <span class="clipped">{setting.name}</span>
+      </button>
     }
   </div>
 }

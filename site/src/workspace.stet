@@ -12,6 +12,8 @@ pub type Form =
   | new_group(parent: GroupId)
   | rename(GroupId)
   | delete(GroupId)
+  | new_setting
+  | setting(Name)
 
 pub data Plan { group: GroupId, parent: GroupId? = none, carries: Bool = false }
 

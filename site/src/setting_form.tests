@@ -1,0 +1,31 @@
+import test_tabs { open_tab }
+import ./steps { row, totals, values }
+
+with test_tabs
+
+test "a new setting needs a default, and a name of its own" {
+  tab = open_tab("/")
+  tab.click("Add setting")
+  tab.type("Name", "Printer")
+  expect tab.is_disabled("Save")
+  tab.type("Default", "Lobby")
+  tab.type("Name", "proxy ")
+  expect tab.is_disabled("Save") and tab.is_visible("Another setting has that name.")
+  tab.type("Name", "Printer")
+  tab.click("Save")
+  expect row(tab, "Sales")[5] == "Printer: Lobby (inherited)"
+}
+
+test "a setting can be renamed, given another default and deleted" {
+  tab = open_tab("/")
+  tab.click("Edit the Language setting")
+  tab.type("Name", "Locale")
+  tab.type("Default", "Welsh")
+  tab.click("Save")
+  expect values(tab)[1] == "Locale Welsh Default"
+  expect row(tab, "Robotics")[1] == "Locale: English (set here)"
+
+  tab.click("Edit the Locale setting")
+  tab.click("Delete this setting and its 7 overrides")
+  expect totals(tab) == "22 groups · 28 overrides" and values(tab).size == 4
+}
