@@ -1,7 +1,9 @@
 import extra/panes { Pane, Panes }
+import widgets/dialog
 import widgets/toasts
 import widgets/tooltips
 import ./group_form { DeleteForm, NewGroupForm, RenameForm }
+import ./import_form { ImportForm }
 import ./inspector { Inspector }
 import ./keys
 import ./move_panel { MovePanel }
@@ -47,6 +49,7 @@ view Page() {
     </main>
     if workspace.activity is :filling_in(form) { <OpenForm form={form}/> }
     <DragLabel/>
+    <dialog.ConfirmDialog/>
     <toasts.ToastList/>
     <tooltips.Tooltips/>
   </div>
@@ -68,6 +71,7 @@ view OpenForm(form: workspace.Form) {
     :new_group(parent) => <NewGroupForm parent={parent}/>
     :rename(group) => <RenameForm group={group}/>
     :delete(group) => <DeleteForm group={group}/>
+    :import_file => <ImportForm/>
     :new_setting => <SettingForm key={0} existing={none}/>
     :setting(name) => <SettingForm key={name} existing={workspace.org.setting(name)}/>
     :value(group, name) => if workspace.org.setting(name) is some(setting) {

@@ -100,6 +100,7 @@ view Cells(id: GroupId) {
   for cell in grid.cells(workspace.org, preview.org, id) {
     <span
       class="cell"
+      role="presentation"
       on.click={workspace.trace_setting(cell.setting)}
       on.dblclick={workspace.open_form(:value(id, cell.setting))}
     >

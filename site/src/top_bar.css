@@ -37,6 +37,6 @@ hgroup p { margin: 0; font-size: 0.8125rem; }
   header { gap: 0.125rem; padding: 0.375rem 0.75rem; }
   h1, hgroup p { font-size: 0.75rem; line-height: 1rem; }
   .logo, .primary :global(svg) { display: none; }
-  .icon { width: 2.25rem; min-width: 0; }
+  header :global(button.icon) { width: 2.25rem; min-width: 0; }
   .primary { padding-inline: 0.5rem; }
 }

@@ -1,4 +1,5 @@
 import icons { Icon }
+import ./file_menu { FileMenu }
 import ./tidying
 import ./workspace
 
@@ -12,6 +13,7 @@ pub view TopBar() {
       <h1>"Inherited Settings Cleaner"</h1>
       <p class="totals">"{@groups} · {@overrides}"</p>
     </hgroup>
+    <FileMenu/>
     <button
       class="ghost icon"
       aria-label="Undo"

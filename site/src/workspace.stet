@@ -14,6 +14,7 @@ pub type Form =
   | delete(GroupId)
   | new_setting
   | setting(Name)
+  | import_file
 
 pub data Plan { group: GroupId, parent: GroupId? = none, carries: Bool = false }
 
@@ -66,6 +67,11 @@ pub fn browse() { @activity = :browsing }
 pub fn change(make_change: fn(edit Org)) {
   @history.change(edit @org, make_change)
   save()
+}
+
+pub fn open(replacement: Org) {
+  change(org => org = copy replacement)
+  @chosen_group = none
 }
 
 pub fn undo() {

@@ -1,0 +1,35 @@
+import browser
+import icons { Icon }
+import widgets/dialog
+import widgets/menus
+import ./rules/org { Org }
+import ./rules/org_file
+import ./rules/sample
+import ./rules/tree { Tree }
+import ./workspace
+
+pub view FileMenu() {
+  <menus.Menu class="ghost icon" aria-label="File" data-tip="Import, export or start over">
+    view label() { <Icon name={icons.folder_open}/> }
+    <menus.MenuItem on.click={workspace.open_form(:import_file)}>"Import JSON…"</menus.MenuItem>
+    <menus.MenuItem on.click={download()}>"Export JSON"</menus.MenuItem>
+    <menus.MenuItem on.click={start_over(Org { tree: Tree(1, "My organization") })}>
+      "Start from scratch…"
+    </menus.MenuItem>
+    <menus.MenuItem on.click={start_over(sample.northwind())}>"Load the sample…"</menus.MenuItem>
+  </menus.Menu>
+}
+
+fn download() {
+  Files.download(File([org_file.encode(workspace.org)], "settings.json"))
+}
+
+action start_over(fresh: Org) {
+  skip if running
+
+  question = "Replace {workspace.name_of(workspace.org.tree.top)}?"
+  detail = "Undo can bring it back, until you close or reload this page."
+  if await dialog.confirm(question, detail: detail, accept: "Replace", is_destructive: true) {
+    workspace.open(fresh)
+  }
+}

@@ -1,0 +1,53 @@
+import test_tabs { BrowserTab, css, open_tab }
+import ./steps { group_names, row, set_value, totals }
+
+with test_tabs
+
+fn pick(tab: BrowserTab, item: Str) {
+  tab.click("File")
+  tab.click(item)
+}
+
+fn drop(tab: BrowserTab, name: Str, contents: [u8]) {
+  tab.add_file(name, "application/json", contents)
+  tab.drop_files(css(".drop-zone"), [name])
+}
+
+test "what's exported can be imported again, after starting from scratch" {
+  tab = open_tab("/")
+  set_value(tab, "Support", "Language", "Spanish")
+  pick(tab, "Export JSON")
+  pick(tab, "Start from scratch…")
+  tab.click("Replace")
+  expect totals(tab) == "1 group · 0 overrides" and tab.is_visible("There are no settings yet.")
+
+  pick(tab, "Import JSON…")
+  drop(tab, "settings.json", tab.downloads()[0].body)
+  expect tab.is_visible("Northwind (22 groups) will replace My organization (1 group).")
+  tab.click("Replace")
+  expect totals(tab) == "22 groups · 36 overrides" and group_names(tab).size == 22
+  expect row(tab, "Platform")[2] == "Proxy: empty (set here)"
+}
+
+test "a bad file says what's wrong, and takes the place of a good one" {
+  tab = open_tab("/")
+  pick(tab, "Import JSON…")
+  drop(tab, "good.json", `{"defaults": {}, "groups": [{"id": 7, "name": "Acme"}]}`)
+  expect not tab.is_disabled("Replace")
+  drop(tab, "bad.json", `{"defaults": {}, "groups": []}`)
+  expect tab.is_visible("That file can't be imported. Exactly one group has to have no parent.")
+  expect tab.is_disabled("Replace")
+}
+
+test "loading the sample asks first, and can be undone" {
+  tab = open_tab("/")
+  set_value(tab, "Support", "Language", "Spanish")
+  pick(tab, "Load the sample…")
+  tab.click("Cancel")
+  expect totals(tab) == "22 groups · 36 overrides"
+  pick(tab, "Load the sample…")
+  tab.click("Replace")
+  expect totals(tab) == "22 groups · 35 overrides"
+  tab.click("Undo")
+  expect totals(tab) == "22 groups · 36 overrides"
+}
