@@ -66,6 +66,7 @@
 .choice:has(:checked) { border-color: var(--primary); box-shadow: 0 0 0 1px var(--primary); }
 
 dialog { overflow-wrap: anywhere; }
+dialog form > p { margin-block: 0; }
 
 /* The rest restyles Stet's own parts. Each of our views has its styles beside it in src/. */
 

@@ -6,7 +6,7 @@ import ./workspace
 
 // An empty value has an icon, so that it can't be mistaken for the text "empty".
 pub view Chip(setting: Str, value: Value, kind: CellKind = :own) {
-  live hue = workspace.hues.get(setting)?.get(value) else 0
+  live hue = workspace.hues.get(setting, value)
 
   <span class="value {kind.name} tone-{@hue}" class.blank={value is :empty}>
     match value {

@@ -1,2 +1,1 @@
-pre { margin: 0; font-size: 0.75rem; }
-.empty { padding: 1rem; }
+.empty { padding: 0.25rem 1rem 1rem; }

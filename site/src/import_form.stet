@@ -1,4 +1,5 @@
 // Reads a file, and says what's in it before it replaces anything.
+import extra/code_view
 import uploads
 import ./form_dialog { FormDialog }
 import ./rules/org { Org }
@@ -32,7 +33,7 @@ pub view ImportForm() {
       <code>`""`</code>
       " is explicitly empty, and a setting that a group leaves out is inherited."
     </p>
-    <pre>{example}</pre>
+    <code_view.Code text={example} title="example.json" line_numbers={false}/>
     <uploads.DropZone class="empty" on.files={for file in value { read_file(file) }}>
       <uploads.FileButton
         accept=".json"

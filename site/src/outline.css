@@ -62,7 +62,7 @@
 /* In a preview, only the cells that it touches keep their color. */
 .previewing .cell :global(:is(.own, .inherited)) { filter: grayscale(0.85); }
 
-.headings .cell { padding-inline: 0.75rem 0.25rem; }
+.headings .cell { justify-content: flex-start; padding-inline: 0.75rem 0.25rem; }
 .headings .cell:hover { background: var(--muted); color: var(--foreground); }
 
 /* It keeps to one line, so that it never grows over the rows in the middle of a drag. */

@@ -102,7 +102,7 @@ view Cells(id: GroupId) {
       class="cell"
       role="presentation"
       on.click={workspace.trace_setting(cell.setting)}
-      on.dblclick={workspace.open_form(:value(id, cell.setting))}
+      on.dblclick={if mover.plan is none { workspace.open_form(:value(id, cell.setting)) }}
     >
       <span class="sr-only">"{cell.setting}: "</span>
       <Chip setting={cell.setting} value={cell.value} kind={cell.kind}/>

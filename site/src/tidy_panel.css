@@ -3,7 +3,7 @@
   margin-block: 0.625rem;
   overflow: hidden;
   border-radius: 0.25rem;
-  background: repeating-linear-gradient(135deg, var(--input) 0 1px, var(--muted) 1px 5px);
+  background: var(--accent);
 }
 
 .gauge > div { height: 100%; background: var(--primary); transition: width 300ms; }

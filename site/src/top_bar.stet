@@ -32,7 +32,12 @@ pub view TopBar() {
     >
       <Icon name={icons.redo_2}/>
     </button>
-    <button class="primary" aria-label="Tidy" on.click={workspace.begin(:tidying)}>
+    <button
+      class="primary"
+      aria-label="Tidy"
+      data-tip="See how to write fewer overrides"
+      on.click={workspace.begin(:tidying)}
+    >
       <Icon name={icons.sparkles}/>
       "Tidy"
       if tidying.spare_count > 0 { <span class="spare">"−{tidying.spare_count}"</span> }

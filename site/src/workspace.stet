@@ -1,7 +1,7 @@
 // The organization that's open, with its history, and what the administrator is doing to it.
 import storage
 import extra/undo as undoing
-import ./rules/grid
+import ./rules/hues { Hues }
 import ./rules/org { Org }
 import ./rules/org_file { OrgFile }
 import ./rules/sample
@@ -29,6 +29,7 @@ live saved = storage.slot(
 )
 
 pub var org = saved_org()
+pub var hues = Hues(@org)
 pub var activity = Activity.browsing
 pub var history = undoing.History<Org>.new(max_steps: 200)
 
@@ -41,7 +42,6 @@ pub live selected = if @chosen_group is some(id) and @org.tree.has(id) { id } el
 // The setting whose inheritance is shown level by level. It's none only if there are no settings.
 pub live traced = @org.setting(@chosen_setting) else @org.settings.first()
 
-pub live hues = Map.of(@org.settings, setting => (setting.name, grid.hues(setting)))
 pub live is_save_unreadable = @saved.is_unreadable
 
 pub fn select(id: GroupId) { @chosen_group = id }
@@ -84,6 +84,7 @@ pub fn redo() {
 
 fn save() {
   browse()
+  @hues.extend(@org)
   @saved.set(OrgFile.of(@org))
 }
 
@@ -95,5 +96,6 @@ fn saved_org() -> Org {
 fn follow_other_tab() {
   browse()
   @org = saved_org()
+  @hues.extend(@org)
   @history.clear()
 }

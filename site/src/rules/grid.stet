@@ -1,6 +1,6 @@
 // What the outline shows for each group and setting.
 import ./org { Org }
-import ./setting { Setting, Value }
+import ./setting { Value }
 import ./tree { GroupId, Name }
 
 // The last three appear only in a preview.
@@ -28,17 +28,4 @@ pub fn cells(now: Org, next: Org, id: GroupId) -> List<Cell> {
 
     Cell { setting: before.name, value: shown, kind }
   })
-}
-
-const hue_count = 6
-
-// Gives each of a setting's values a color from 1 up, so that repeats are easy to spot. The default
-// and the empty value have none.
-pub fn hues(setting: Setting) -> Map<Value, Int> {
-  var found = Map<Value, Int>()
-  for text in setting.texts() {
-    if text != setting.default { found[:text(text)] = found.size % hue_count + 1 }
-  }
-
-  found
 }
