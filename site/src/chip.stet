@@ -14,7 +14,7 @@ pub view Chip(setting: Str, value: Value, kind: CellKind = :own) {
         <Icon name={icons.ban}/>
         <span>"empty"</span>
       }
-      :text(text) => <span>{text}</span>
+      :text(text) => <span title={text}>{text}</span>
     }
   </span>
 }

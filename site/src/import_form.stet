@@ -1,6 +1,6 @@
 // Reads a file, and says what's in it before it replaces anything.
-import extra/code_view
 import uploads
+import extra/code_view
 import ./form_dialog { FormDialog }
 import ./rules/org { Org }
 import ./rules/org_file

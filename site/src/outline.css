@@ -7,8 +7,9 @@
 .scroller { overflow: auto; scroll-padding-top: 2.75rem; }
 
 .sheet {
+  --name: 12rem;
   --column: 7rem;
-  min-width: calc(8.5rem + var(--deepest) * 1.125rem + var(--columns) * var(--column));
+  min-width: calc(var(--name) + var(--deepest) * 1.125rem + var(--columns) * var(--column));
   padding-bottom: 0.5rem;
 }
 
@@ -84,5 +85,6 @@
 }
 
 @media (max-width: 820px) {
+  .sheet { --name: 8.5rem; }
   .legend { display: none; }
 }

@@ -67,7 +67,9 @@ pub view TidyResult() {
 view Summary(title: Str, before: Int, after: Int) {
   <header>
     <div class="eyebrow">{title}</div>
-    <h2 tabindex="-1" autofocus>"{before} → {after.with_noun("override", "overrides")}"</h2>
+    <h2 tabindex="-1" autofocus>
+      "{before.with_commas()} → {after.with_noun("override", "overrides")}"
+    </h2>
     <div class="gauge"><div style.width="{after * 100 / max(before, 1)}%"></div></div>
     <p class="assurance">
       <Icon name={icons.shield_check}/>"Every bottom-level group keeps all of its values."

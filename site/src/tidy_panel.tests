@@ -1,5 +1,5 @@
 import test_tabs { css, open_tab }
-import ./steps { row, totals }
+import ./steps { row, select, totals, values }
 
 with test_tabs
 
@@ -49,7 +49,13 @@ test "a tidy lists what it did, even after a double click, and is undone in one 
   expect row(tab, "Retail")[4] == "Login banner: empty (inherited)"
   expect row(tab, "Logistics")[4] == "Login banner: Staff only (set here)"
 
+  select(tab, "Legal")
+  expect values(tab)[0] == "Time zone CET Berlin"
+  tab.click("Show what the tidy did")
+  expect tab.texts(css(".report li")) == sample_steps
+
   tab.click("Undo tidy")
+  expect not tab.is_visible("Show what the tidy did")
   expect totals(tab) == "22 groups · 35 overrides" and tab.is_disabled("Undo")
 }
 

@@ -1,0 +1,57 @@
+import random
+import test_tabs { becomes_true, css, open_tab }
+import ./rules/org { Org }
+import ./rules/org_file
+import ./rules/setting { Value }
+import ./rules/tree { Tree }
+import ./steps { group_names, name_cell, totals }
+
+with test_tabs
+
+// It has 1,000 groups and 12 settings. Every group has its own value for the first setting.
+fn large_org() -> Org {
+  var org = Org { tree: Tree(0, "A top group whose name is far too long to fit in its column") }
+  var dice = random.new(1)
+  common: List<Value> = [
+    :empty,
+    :text("on"),
+    :text("https://example.com/a/long/path/to/a/file.pac"),
+  ]
+  for number in 0..12 { org.add_setting("Setting {number}", "off") }
+  for id in 1..1000 {
+    org.tree.add(id, (id - 1) / 10, "Group {id}")
+    org.set("Setting 0", id, :text("code {id}"))
+    for number in 1..12 {
+      if common.get(dice.below(8)) is some(value) { org.set("Setting {number}", id, value) }
+    }
+  }
+
+  org
+}
+
+test "a large organization scrolls under a drag, and can be tidied" {
+  set_time_limit(120s)
+  tab = open_tab("/")
+  tab.store(:local, "organization", org_file.encode(large_org()))
+  expect totals(tab).starts_with("1,000 groups")
+  tab.point_at(name_cell("Group 11"), 10.0, 8.0)
+  tab.pointer_down()
+  tab.point_at(name_cell("Group 12"), 10.0, 8.0)
+  box = tab.bounding_box(css(".scroller"))
+  tab.point_at(css(".scroller"), 200.0, box.height - 4.0)
+  expect group_names(tab).has("Group 12") and not group_names(tab).has("Group 17")
+  expect becomes_true(5s, () => group_names(tab).has("Group 17"))
+  tab.press("escape")
+  tab.pointer_up()
+
+  tab.click("Tidy")
+  tab.scroll_by(css(".scroller"), 300, 9000)
+  tab.click("Apply tidy")
+  tab.click("Tidy")
+  expect tab.is_visible("Nothing to tidy")
+}
+
+test "random use doesn't break the page" {
+  set_time_limit(120s)
+  open_tab("/").run_random_steps(100)
+}
