@@ -28,7 +28,9 @@ fn effect_on(setting: Setting, tree: Tree, new_tree: Tree, move: Move) -> Effect
     changes_with_the_moved_group(setting, tree, new_tree, move, id)
   }
 
-  claim if result is some(effect) { effect.before != effect.after }
+  claim if result is some(effect) {
+    effect.setting == setting.name and effect.before != effect.after
+  }
 
   before = setting.value(tree, move.group)
   after = setting.value(new_tree, move.group)
@@ -56,6 +58,9 @@ pub fn carrying(org: Org, move: Move) -> Org {
     keeps_values(org.tree, setting, result.tree, result.settings[at])
   }
 
+  // Every override that was there stays, so an explicitly empty value never becomes inherited.
+  claim every at, setting in org.settings { keeps_overrides(setting, result.settings[at]) }
+
   tree = org.tree.moved(move)
   settings = org.settings.map(setting => carried(setting, org.tree, tree, move))
   Org { tree, settings }
@@ -63,7 +68,7 @@ pub fn carrying(org: Org, move: Move) -> Org {
 
 fn carried(setting: Setting, tree: Tree, new_tree: Tree, move: Move) -> Setting {
   proved require is_moved(tree, new_tree, move)
-  claim keeps_values(tree, setting, new_tree, result)
+  claim keeps_values(tree, setting, new_tree, result) and keeps_overrides(setting, result)
 
   var kept = setting
   value = setting.value(tree, move.group)
@@ -81,6 +86,10 @@ pub spec fn keeps_values(tree: Tree, setting: Setting, new_tree: Tree, kept: Set
   kept.name == setting.name and every id: GroupId {
     effective(new_tree, kept, id) == effective(tree, setting, id)
   }
+}
+
+pub spec fn keeps_overrides(setting: Setting, kept: Setting) -> Bool {
+  every id, own in setting.overrides { kept.overrides.get(id) == own }
 }
 
 spec fn is_moved(tree: Tree, new_tree: Tree, move: Move) -> Bool {
