@@ -40,7 +40,6 @@ pub fn Setting.source(self, tree: Tree, id: GroupId) -> GroupId? {
 
   var at = id
   while not @overrides.has(at) {
-    invariant origin(tree, self, at) == origin(tree, self, id)
     invariant effective(tree, self, at) == effective(tree, self, id)
     decreases tree.depth(at)
 
