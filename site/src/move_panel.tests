@@ -22,6 +22,8 @@ test "a move does what its preview showed" {
     "Screen lock 2 groups 15 min 10 min",
     "Login banner 3 groups Staff only GDPR note",
   ]
+  expect tab.attribute(css(".effects small", text: "3 groups"), "data-tip")
+    == "Austin, Platform and Support"
   expect row(tab, "Platform")[2..] == [
     "Proxy: empty (set here)",
     "Screen lock: 15 min (set here)",

@@ -40,6 +40,17 @@ test "Shift during a drag carries the values along" {
   expect totals(tab) == "22 groups · 37 overrides"
 }
 
+test "a second Shift goes back to inheriting, and a drop that changes nothing needn't wait" {
+  tab = open_tab("/")
+  hold(tab, "Support", "Tokyo")
+  tab.press("Shift")
+  tab.press("Shift")
+  expect tab.is_checked("Inherit the new values")
+  drag_over(tab, "Montréal")
+  tab.pointer_up()
+  expect ancestors(tab) == ["Northwind", "Americas", "Montréal"]
+}
+
 test "a drag comes to nothing after Escape, or inside itself, or outside the outline" {
   tab = open_tab("/")
   hold(tab, "Austin", "Tokyo")

@@ -25,6 +25,19 @@ test "nothing moves unless that saves an override" {
   expect tidy_office([(2, "a"), (3, "a")]) == setting_of([(2, "a"), (3, "a")])
 }
 
+test "a branch that has nothing to save is left alone while another is tidied" {
+  // The top has the teams 1 to 3 and a region, 4. Its one office has the teams 6 and 7.
+  tree = tree_of([0, 0, 0, 0, 4, 5, 5])
+  setting = setting_of([(1, "a"), (2, "a"), (3, "a"), (6, "b"), (7, "")])
+  expect tidied_setting(tree, setting) == setting_of([(0, "a"), (6, "b"), (7, "")])
+}
+
+test "an override stays where it is if another place would be no better" {
+  tree = tree_of([0, 0, 0, 0, 4, 4])
+  setting = setting_of([(1, "a"), (2, "a"), (3, "a"), (5, "d"), (6, "b")])
+  expect tidied_setting(tree, setting) == setting_of([(0, "a"), (5, "d"), (6, "b")])
+}
+
 // Tries every way of giving overrides to the groups from `next` on, and returns the fewest that
 // keep the bottom-level values.
 fn fewest_by_search(tree: Tree, original: Setting, trial: Setting, next: GroupId) -> Int? {
