@@ -1,0 +1,1 @@
+button.danger { color: var(--destructive); }
