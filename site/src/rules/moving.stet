@@ -1,7 +1,7 @@
 // What moving a group does to its settings, and how it carries its old values along.
 import ./org { Org }
 import ./setting { Setting, Value, effective }
-import ./tree { GroupId, Move, Name, Tree }
+import ./tree { GroupId, Move, Name, Tree, is_moved }
 
 // A move that doesn't carry its values changes this setting for these groups.
 pub data Effect { key setting: Name, before: Value, after: Value, groups: List<GroupId> }
@@ -42,7 +42,7 @@ fn effect_on(setting: Setting, tree: Tree, new_tree: Tree, move: Move) -> Effect
 // The group takes whatever its new parent hands down.
 pub fn inheriting(org: Org, move: Move) -> Org {
   require org.tree.allows(move)
-  claim identical(result.settings, org.settings) and result.tree.parent(move.group) == move.parent
+  claim identical(result.settings, org.settings) and is_moved(org.tree, result.tree, move)
 
   Org { tree: org.tree.moved(move), settings: org.settings }
 }
@@ -50,7 +50,7 @@ pub fn inheriting(org: Org, move: Move) -> Org {
 // The group gets an override for each value that it would otherwise lose.
 pub fn carrying(org: Org, move: Move) -> Org {
   require org.tree.allows(move)
-  claim result.tree.parent(move.group) == move.parent
+  claim is_moved(org.tree, result.tree, move)
   claim result.settings.size == org.settings.size
 
   // No setting changes for any group, at any level, inside or outside the branch that moved.
@@ -61,6 +61,11 @@ pub fn carrying(org: Org, move: Move) -> Org {
   // Every override that was there stays, so an explicitly empty value never becomes inherited.
   claim every at, setting in org.settings { keeps_overrides(setting, result.settings[at]) }
 
+  // No default changes, and no other group gets an override.
+  claim every at, setting in org.settings {
+    differs_only_at(setting, result.settings[at], move.group)
+  }
+
   tree = org.tree.moved(move)
   settings = org.settings.map(setting => carried(setting, org.tree, tree, move))
   Org { tree, settings }
@@ -69,6 +74,7 @@ pub fn carrying(org: Org, move: Move) -> Org {
 fn carried(setting: Setting, tree: Tree, new_tree: Tree, move: Move) -> Setting {
   proved require is_moved(tree, new_tree, move)
   claim keeps_values(tree, setting, new_tree, result) and keeps_overrides(setting, result)
+  claim differs_only_at(setting, result, move.group)
 
   var kept = setting
   value = setting.value(tree, move.group)
@@ -90,12 +96,6 @@ pub spec fn keeps_values(tree: Tree, setting: Setting, new_tree: Tree, kept: Set
 
 pub spec fn keeps_overrides(setting: Setting, kept: Setting) -> Bool {
   every id, own in setting.overrides { kept.overrides.get(id) == own }
-}
-
-spec fn is_moved(tree: Tree, new_tree: Tree, move: Move) -> Bool {
-  every id: GroupId {
-    new_tree.parent(id) == if id == move.group { some(move.parent) } else { tree.parent(id) }
-  }
 }
 
 proof fn changes_with_the_moved_group(
@@ -136,7 +136,7 @@ proof fn one_override_is_enough(
   }
 }
 
-spec fn differs_only_at(setting: Setting, kept: Setting, group: GroupId) -> Bool {
+pub spec fn differs_only_at(setting: Setting, kept: Setting, group: GroupId) -> Bool {
   kept.default == setting.default and every id: GroupId {
     id == group or kept.overrides.get(id) == setting.overrides.get(id)
   }

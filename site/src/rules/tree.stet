@@ -130,19 +130,26 @@ pub fn Tree.allows(self, move: Move) -> Bool {
     and not @is_in_branch(move.parent, move.group)
 }
 
+// The same groups are there, with the same names, and only the moved one has a new parent.
+pub spec fn is_moved(tree: Tree, new_tree: Tree, move: Move) -> Bool {
+  every id: GroupId {
+    new_tree.has(id) == tree.has(id)
+      and new_tree.groups.get(id)?.name == tree.groups.get(id)?.name
+      and new_tree.parent(id) == if id == move.group { some(move.parent) } else { tree.parent(id) }
+  }
+}
+
 pub fn Tree.moved(self, move: Move) -> Tree {
   require @allows(move)
-  claim every id: GroupId { result.has(id) == @has(id) }
-  claim every id: GroupId {
-    result.parent(id) == if id == move.group { some(move.parent) } else { @parent(id) }
-  }
+  claim is_moved(self, result, move)
 
   shift = @depth(move.parent) + 1 - @depth(move.group)
   var groups = Map<GroupId, Group>()
   for id, group in @groups {
     invariant every other: GroupId { groups.has(other) == (@has(other) and not _rest.has(other)) }
     invariant every other, placed in groups {
-      placed.parent == (if other == move.group { some(move.parent) } else { @parent(other) })
+      placed.name == @groups[other].name
+        and placed.parent == (if other == move.group { some(move.parent) } else { @parent(other) })
         and placed.depth
           == @depth(other) + if in_branch(self, other, move.group) { shift } else { 0 }
     }
