@@ -10,7 +10,7 @@ with test_tabs
 
 // It has 1,000 groups and 12 settings. Every group has its own value for the first setting.
 fn large_org() -> Org {
-  var org = Org { tree: Tree(0, "A top group whose name is far too long to fit in its column") }
+  var org = Org(Tree(0, "A top group whose name is far too long to fit in its column"))
   var dice = random.new(1)
   common: List<Value> = [
     :empty,
@@ -19,7 +19,7 @@ fn large_org() -> Org {
   ]
   for number in 0..12 { org.add_setting("Setting {number}", "off") }
   for id in 1..1000 {
-    org.tree.add(id, (id - 1) / 10, "Group {id}")
+    org.add_group(id, (id - 1) / 10, "Group {id}")
     org.set("Setting 0", id, :text("code {id}"))
     for number in 1..12 {
       if common.get(dice.below(8)) is some(value) { org.set("Setting {number}", id, value) }

@@ -13,7 +13,7 @@ pub view FileMenu() {
     view label() { <Icon name={icons.folder_open}/> }
     <menus.MenuItem on.click={workspace.open_form(:import_file)}>"Import JSON…"</menus.MenuItem>
     <menus.MenuItem on.click={download()}>"Export JSON"</menus.MenuItem>
-    <menus.MenuItem on.click={start_over(Org { tree: Tree(1, "My organization") })}>
+    <menus.MenuItem on.click={start_over(Org(Tree(1, "My organization")))}>
       "Start from scratch…"
     </menus.MenuItem>
     <menus.MenuItem on.click={start_over(sample.northwind())}>"Load the sample…"</menus.MenuItem>

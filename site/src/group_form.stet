@@ -7,7 +7,7 @@ import ./workspace { name_of }
 pub view NewGroupForm(parent: GroupId) {
   fn add(name: Name) {
     id = workspace.org.tree.unused_id()
-    workspace.change(org => org.tree.add(id, parent, name))
+    workspace.change(org => org.add_group(id, parent, name))
     workspace.select(id)
   }
 
@@ -25,7 +25,7 @@ pub view RenameForm(group: GroupId) {
     title="Rename {name_of(group)}"
     action_label="Save"
     initial={name_of(group)}
-    on.save={workspace.change(org => org.tree.rename(group, value))}
+    on.save={workspace.change(org => org.rename_group(group, value))}
   />
 }
 

@@ -44,7 +44,7 @@ pub fn inheriting(org: Org, move: Move) -> Org {
   require org.tree.allows(move)
   claim identical(result.settings, org.settings) and is_moved(org.tree, result.tree, move)
 
-  Org { tree: org.tree.moved(move), settings: org.settings }
+  Org(org.tree.moved(move), org.settings)
 }
 
 // The group gets an override for each value that it would otherwise lose.
@@ -68,7 +68,7 @@ pub fn carrying(org: Org, move: Move) -> Org {
 
   tree = org.tree.moved(move)
   settings = org.settings.map(setting => carried(setting, org.tree, tree, move))
-  Org { tree, settings }
+  Org(tree, settings)
 }
 
 fn carried(setting: Setting, tree: Tree, new_tree: Tree, move: Move) -> Setting {

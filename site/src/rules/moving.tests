@@ -2,7 +2,7 @@ import ./fixtures { Seed, grow, setting_of, tree_of }
 
 // The top has 1 and 2. Group 3 is under 1, and has 4 and 5.
 fn org_with(overrides: [(GroupId, Str)]) -> Org {
-  Org { tree: tree_of([0, 0, 1, 3, 3]), settings: [setting_of(overrides)] }
+  Org(tree_of([0, 0, 1, 3, 3]), [setting_of(overrides)])
 }
 
 const across = Move { group: 3, parent: 2 }
@@ -30,6 +30,6 @@ test "carrying writes one override for each effect" (seeds: List<Seed>, from: u8
   (tree, setting) = grow(seeds)
   move = Move { group: Int(from) % tree.groups.size, parent: Int(to) % tree.groups.size }
   if not tree.allows(move) { return }
-  org = Org { tree, settings: [setting] }
+  org = Org(tree, [setting])
   expect carrying(org, move).override_count() == org.override_count() + effects(org, move).size
 }

@@ -2,18 +2,42 @@
 import ./setting { Filled, Setting, Value }
 import ./tree { GroupId, Name, Tree }
 
-pub data Org { tree: Tree, settings: List<Setting> = [] }
+pub type Org { pub readonly tree: Tree, pub readonly settings: List<Setting> }
+  // Previews and files know a setting by its name, so two with one name would be mixed up.
+  claim has_distinct_names(@settings)
+  // An override without a group would still be counted, and a new group might get it.
+  claim has_no_strays(@tree, @settings)
+
+pub spec fn has_distinct_names(settings: [Setting]) -> Bool {
+  every at, setting in settings {
+    every other_at, other in settings { at == other_at or setting.name != other.name }
+  }
+}
+
+pub spec fn has_no_strays(tree: Tree, settings: [Setting]) -> Bool {
+  every setting in settings {
+    every id, _ in setting.overrides { tree.has(id) }
+  }
+}
+
+pub fn Org.new(take tree: Tree, take settings: List<Setting> = []) -> Org {
+  proved require has_distinct_names(settings) and has_no_strays(tree, settings)
+  claim identical(result.tree, tree) and identical(result.settings, settings)
+
+  Org { tree, settings }
+}
 
 pub fn Org.override_count(self) -> Int { @settings.sum(setting => setting.overrides.size) }
 
-pub fn Org.setting(self, name: Str) -> edit Setting? {
+pub fn Org.setting(self, name: Str) -> read Setting? {
   @settings.first_where(setting => setting.name == name)
 }
 
 pub fn Org.set(edit self, name: Str, id: GroupId, own: Value?) {
   require @tree.has(id)
 
-  if edit @setting(name) is some(setting) { setting.set(id, own) }
+  at = @settings.find_where(setting => setting.name == name) else return
+  @settings[at].set(id, own)
 }
 
 pub fn Org.add_setting(edit self, name: Name, default: Filled) {
@@ -25,17 +49,21 @@ pub fn Org.add_setting(edit self, name: Name, default: Filled) {
 pub fn Org.redefine_setting(edit self, old_name: Str, name: Name, default: Filled) {
   require name == old_name or @setting(name) is none
 
-  if edit @setting(old_name) is some(setting) {
-    setting.name = name
-    setting.default = default
-  }
+  at = @settings.find_where(setting => setting.name == old_name) else return
+  @settings[at].name = name
+  @settings[at].default = default
 }
 
 pub fn Org.remove_setting(edit self, name: Str) {
   @settings.retain(setting => setting.name != name)
 }
 
-// The overrides go too, or they would still be counted, and a new group might get them.
+pub fn Org.add_group(edit self, id: GroupId, parent: GroupId, name: Name) {
+  @tree.add(id, parent, name)
+}
+
+pub fn Org.rename_group(edit self, id: GroupId, name: Name) { @tree.rename(id, name) }
+
 pub fn Org.remove_branch(edit self, branch: GroupId) {
   @tree = @tree.without(branch)
   for edit setting in @settings { setting.overrides.retain((id, _) => @tree.has(id)) }

@@ -38,7 +38,7 @@ fn entry_for(org: Org, id: GroupId) -> Entry {
 }
 
 pub fn OrgFile.org(self) -> Org fails BadFile {
-  var org = Org { tree: tree_of(@groups) }
+  var org = Org(tree_of(@groups))
   for name, default in @defaults {
     if name.is_blank() { fail BadFile { reason: "A setting has no name." } }
     org.add_setting(name, default)

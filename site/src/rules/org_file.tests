@@ -13,7 +13,7 @@ const top = `{"id": 1, "name": "Top"}`
 
 test "an organization reads back as it was, empty values included" (seeds: List<Seed>) {
   (tree, setting) = grow(seeds)
-  org = Org { tree, settings: [setting, Setting { name: "Banner", default: "Hello" }] }
+  org = Org(tree, [setting, Setting { name: "Banner", default: "Hello" }])
   expect decode(encode(org)) == org
 }
 

@@ -3,7 +3,7 @@ import ./tidy { tidied }
 
 // The top has one office, 1, which has the teams 2 to 5.
 fn reports_for(overrides: [(GroupId, Str)]) -> List<Report> {
-  org = Org { tree: tree_of([0, 1, 1, 1, 1]), settings: [setting_of(overrides)] }
+  org = Org(tree_of([0, 1, 1, 1, 1]), [setting_of(overrides)])
   reports(org, tidied(org))
 }
 
@@ -29,7 +29,7 @@ test "a removal says why the override isn't needed" {
 
 test "following the steps by hand gives the tidy overrides" (seeds: List<Seed>) {
   (tree, before) = grow(seeds)
-  after = tidied(Org { tree, settings: [before] }).settings[0]
+  after = tidied(Org(tree, [before])).settings[0]
   var kept = copy before.overrides, written = Overrides()
   for step in steps_between(tree, before, after) {
     match step {

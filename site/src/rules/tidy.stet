@@ -20,7 +20,7 @@ pub fn tidied(org: Org, skipped: [Text] = []) -> Org {
     if skipped.has(setting.name) { setting } else { tidied_setting(org.tree, setting) }
   })
 
-  Org { ..org, settings }
+  Org(org.tree, settings)
 }
 
 pub spec fn keeps_bottom_values(tree: Tree, before: Setting, after: Setting) -> Bool {
@@ -31,6 +31,7 @@ pub spec fn keeps_bottom_values(tree: Tree, before: Setting, after: Setting) -> 
 
 fn tidied_setting(tree: Tree, setting: Setting) -> Setting {
   claim keeps_bottom_values(tree, setting, result)
+  claim every id, _ in result.overrides { tree.has(id) or setting.overrides.has(id) }
 
   // Overrides are never shuffled for no gain.
   claim result.overrides.size < setting.overrides.size or identical(result, setting)
@@ -41,7 +42,7 @@ fn tidied_setting(tree: Tree, setting: Setting) -> Setting {
   var values = Map<GroupId, Value>()
   for id, _ in tree.groups {
     invariant every done, value in values {
-      upper.has(done) or value == effective(tree, setting, done)
+      tree.has(done) and (upper.has(done) or value == effective(tree, setting, done))
     }
 
     values[id] = if upper.has(id) { planned[id] } else { setting.value(tree, id) }

@@ -63,6 +63,6 @@ test "no arrangement has fewer overrides" (seeds: [Seed; 7]) {
 
 test "tidying twice does no more than tidying once" (seeds: List<Seed>) {
   (tree, setting) = grow(seeds)
-  once = tidied(Org { tree, settings: [setting] })
+  once = tidied(Org(tree, [setting]))
   expect tidied(once) == once
 }
