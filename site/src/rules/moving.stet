@@ -8,9 +8,48 @@ pub data Effect { key setting: Name, before: Value, after: Value, groups: List<G
 
 pub fn effects(org: Org, move: Move) -> List<Effect> {
   require org.tree.allows(move)
+  spec moved = org.tree.moved(move)
+
+  // Every value that would change is listed.
+  claim every setting in org.settings {
+    every id, _ in org.tree.groups {
+      effective(moved, setting, id) == effective(org.tree, setting, id)
+        or any effect in result { effect.setting == setting.name and effect.groups.has(id) }
+    }
+  }
+
+  // All that's listed is true, and no setting is listed twice.
+  claim every effect in result {
+    any setting in org.settings { describes(effect, setting, org.tree, moved) }
+  }
+
+  claim result.all_distinct(effect => effect.setting)
 
   new_tree = org.tree.moved(move)
-  org.settings.filter_map(setting => effect_on(setting, org.tree, new_tree, move))
+  var found = List<Effect>()
+  for at, setting in org.settings {
+    invariant every effect in found {
+      any done in 0..at { describes(effect, org.settings[done], org.tree, new_tree) }
+    }
+
+    invariant found.all_distinct(effect => effect.setting)
+
+    if effect_on(setting, org.tree, new_tree, move) is some(effect) { found.push(effect) }
+  }
+
+  found
+}
+
+pub spec fn describes(effect: Effect, setting: Setting, tree: Tree, new_tree: Tree) -> Bool {
+  effect.setting == setting.name
+    and effect.before != effect.after
+    and not effect.groups.is_empty()
+    and effect.groups.all_distinct(id => id)
+    and every id in effect.groups {
+      tree.has(id)
+        and effective(tree, setting, id) == effect.before
+        and effective(new_tree, setting, id) == effect.after
+    }
 }
 
 fn effect_on(setting: Setting, tree: Tree, new_tree: Tree, move: Move) -> Effect? {
@@ -28,9 +67,7 @@ fn effect_on(setting: Setting, tree: Tree, new_tree: Tree, move: Move) -> Effect
     changes_with_the_moved_group(setting, tree, new_tree, move, id)
   }
 
-  claim if result is some(effect) {
-    effect.setting == setting.name and effect.before != effect.after
-  }
+  claim if result is some(effect) { describes(effect, setting, tree, new_tree) }
 
   before = setting.value(tree, move.group)
   after = setting.value(new_tree, move.group)
