@@ -1,7 +1,7 @@
 // The JSON in which an organization is saved, exported and imported.
 import json { Json }
 import ./org { Org }
-import ./setting { Filled, Setting, Value }
+import ./setting { Filled, Overrides, Setting, Value }
 import ./tree { GroupId, Name, Tree }
 
 pub data OrgFile { defaults: Map<Text, Filled>, groups: List<Entry> }
@@ -17,7 +17,54 @@ pub data Entry {
 
 pub data BadFile { reason: Text }
 
+// The file says all that there is to say about the organization, and nothing more.
+pub spec fn records(file: OrgFile, org: Org) -> Bool {
+  records_tree(file.groups, org.tree)
+    and file.defaults.size == org.settings.size
+    and has_defaults(file)
+    and every at, setting in org.settings {
+      file.defaults.keys()[at] == setting.name
+        and file.defaults.get(setting.name) == setting.default
+        and records_overrides(file.groups, setting.name, setting.overrides)
+    }
+}
+
+pub spec fn records_overrides(entries: [Entry], name: Str, overrides: Overrides) -> Bool {
+  every entry in entries { spells(entry.overrides.get(name), overrides.get(entry.id)) }
+}
+
+// No two of these are spelled alike, since the text of a value can't be "".
+pub spec fn spells(written: Text?, own: Value?) -> Bool {
+  match own {
+    none => written is none
+    some(:empty) => written == ""
+    some(:text(text)) => written == text
+  }
+}
+
+pub spec fn records_tree(entries: [Entry], tree: Tree) -> Bool {
+  entries.all_distinct(entry => entry.id)
+    and (every entry in entries { is_placed(entry, tree) })
+    and every id, _ in tree.groups {
+      any entry in entries { entry.id == id }
+    }
+}
+
+pub spec fn is_placed(entry: Entry, tree: Tree) -> Bool {
+  tree.groups.get(entry.id) is some(group)
+    and group.name == entry.name
+    and group.parent == entry.parent
+}
+
+pub spec fn has_defaults(file: OrgFile) -> Bool {
+  every entry in file.groups {
+    every name, _ in entry.overrides { file.defaults.has(name) }
+  }
+}
+
 pub fn OrgFile.of(org: Org) -> OrgFile {
+  claim records(result, org)
+
   OrgFile {
     defaults: Map.of(org.settings, setting => (setting.name, setting.default)),
     groups: org.tree.groups.keys().map(id => entry_for(org, id)),
@@ -25,6 +72,15 @@ pub fn OrgFile.of(org: Org) -> OrgFile {
 }
 
 fn entry_for(org: Org, id: GroupId) -> Entry {
+  claim result.id == id and is_placed(result, org.tree)
+  claim every setting in org.settings {
+    spells(result.overrides.get(setting.name), setting.overrides.get(id))
+  }
+
+  claim every name, _ in result.overrides {
+    any setting in org.settings { setting.name == name }
+  }
+
   var entry = Entry { id, parent: org.tree.parent(id), name: org.tree.name(id) }
   for setting in org.settings {
     match setting.overrides.get(id) {
