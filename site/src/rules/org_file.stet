@@ -94,49 +94,147 @@ fn entry_for(org: Org, id: GroupId) -> Entry {
 }
 
 pub fn OrgFile.org(self) -> Org fails BadFile {
-  var org = Org(tree_of(@groups))
-  for name, default in @defaults {
-    if name.is_blank() { fail BadFile { reason: "A setting has no name." } }
-    org.add_setting(name, default)
+  claim if succeeds { records(self, result) }
+
+  // A file is refused only if it isn't that of any organization.
+  claim every written: Org {
+    if records(self, written) { succeeds }
+  }
+
+  tree = tree_of(@groups)
+  if @defaults.any((name, _) => name.is_blank()) {
+    fail BadFile { reason: "A setting has no name." }
   }
 
   for entry in @groups {
-    for name, text in entry.overrides {
+    for name, _ in entry.overrides {
       if not @defaults.has(name) {
         fail BadFile { reason: "{entry.name} overrides “{name}”, which has no default." }
       }
-
-      org.set(name, entry.id, if text.is_empty() { :empty } else { :text(text) })
     }
   }
 
-  org
+  settings = @defaults.keys()
+    .map(name => Setting { name, default: @defaults[name], overrides: overrides_of(@groups, name) })
+  Org(tree, settings)
+}
+
+fn overrides_of(entries: [Entry], name: Str) -> Overrides {
+  proved require entries.all_distinct(entry => entry.id)
+  claim records_overrides(entries, name, result)
+  claim every id, _ in result {
+    any entry in entries { entry.id == id }
+  }
+
+  var overrides = Overrides()
+  for entry in entries {
+    text = entry.overrides.get(name) else continue
+    overrides[entry.id] = if text.is_empty() { :empty } else { :text(text) }
+  }
+
+  overrides
+}
+
+fn tree_of(entries: [Entry]) -> Tree {
+  claim if succeeds { records_tree(entries, result) }
+  claim every written: Tree {
+    if records_tree(entries, written) { succeeds }
+  }
+
+  top = top_of(entries) else fail BadFile { reason: "Exactly one group has to have no parent." }
+  if repeated_id(entries) is some(id) { fail BadFile { reason: "Two groups have the id {id}." } }
+
+  tree = grown_from(top, entries)
+  if entries.first_where(entry => not tree.has(entry.id)) is some(stray) {
+    prove every written: Tree {
+      if records_tree(entries, written) { tree.has(stray.id) }
+    } by {
+      is_reached(entries, written, tree, stray.id)
+    }
+
+    fail BadFile { reason: "The parents of {stray.name} don't lead up to {top.name}." }
+  }
+
+  tree
+}
+
+fn top_of(entries: [Entry]) -> Entry? {
+  claim if result is some(top) {
+    top.parent is none and any entry in entries { identical(entry, top) }
+  }
+
+  claim every written: Tree {
+    if records_tree(entries, written) { result?.id == written.top }
+  }
+
+  [top] = entries.filter(entry => entry.parent is none) else return none
+  top
+}
+
+fn repeated_id(entries: [Entry]) -> GroupId? {
+  claim (result is none) == entries.all_distinct(entry => entry.id)
+
+  var seen = Set<GroupId>()
+  for at, entry in entries {
+    invariant every id in seen {
+      any done in 0..at { entries[done].id == id }
+    }
+
+    if seen.has(entry.id) { return entry.id }
+    seen.add(entry.id)
+  }
+
+  none
 }
 
 // The entries may come in any order, so this walks down from the top.
-fn tree_of(entries: [Entry]) -> Tree {
-  [top] = entries.filter(entry => entry.parent is none)
-    else fail BadFile { reason: "Exactly one group has to have no parent." }
+fn grown_from(top: Entry, entries: [Entry]) -> Tree {
+  proved require top.parent is none and any entry in entries { identical(entry, top) }
+  claim result.has(top.id) and is_made_of(result, entries) and has_children(result, entries, [])
 
   children = entries.group_by(entry => entry.parent)
   var tree = Tree(top.id, top.name), waiting: List<GroupId> = [top.id]
   while waiting.pop() is some(parent) {
-    for child in children.get(parent) else [] {
-      if tree.has(child.id) {
-        fail BadFile { reason: "Two groups have the id {child.id}." }
-      }
+    invariant tree.has(top.id)
+      and is_made_of(tree, entries)
+      and has_children(tree, entries, waiting)
+
+    below = children.get(parent) else []
+    for at, child in below {
+      invariant tree.has(top.id) and is_made_of(tree, entries)
+      invariant has_children(tree, entries, waiting + [parent])
+      invariant every done in below[..at] { tree.has(done.id) }
 
       tree.add(child.id, parent, child.name)
       waiting.push(child.id)
     }
   }
 
-  if entries.first_where(entry => entry.parent is some(parent) and not tree.has(parent))
-      is some(stray) {
-    fail BadFile { reason: "The parents of {stray.name} don't lead up to {top.name}." }
-  }
-
   tree
+}
+
+spec fn is_made_of(tree: Tree, entries: [Entry]) -> Bool {
+  every id, _ in tree.groups {
+    any entry in entries { entry.id == id and is_placed(entry, tree) }
+  }
+}
+
+// Each group that isn't still waiting has been given all of its children.
+spec fn has_children(tree: Tree, entries: [Entry], waiting: [GroupId]) -> Bool {
+  every entry in entries {
+    if entry.parent is some(parent) and tree.has(parent) {
+      waiting.has(parent) or tree.has(entry.id)
+    }
+  }
+}
+
+proof fn is_reached(entries: [Entry], written: Tree, grown: Tree, id: GroupId) {
+  require records_tree(entries, written) and written.has(id)
+  require grown.has(written.top) and has_children(grown, entries, [])
+  decreases written.depth(id)
+  claim grown.has(id)
+
+  if written.parent(id) is some(parent) { is_reached(entries, written, grown, parent) }
 }
 
 pub fn encode(org: Org) -> Text { json.pretty(json.encode(OrgFile.of(org))) }

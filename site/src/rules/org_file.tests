@@ -44,3 +44,18 @@ test "a setting needs a name and a default" {
   expect decode(`{"defaults": {" ": "a"}, "groups": [` + top + "]}") fails BadFile { .. }
   expect decode(`{"defaults": {"Proxy": ""}, "groups": [` + top + "]}") fails BadFile { .. }
 }
+
+// The claims are about calls that return, so this is what shows that reading never panics or hangs.
+test "every list of four groups is either read or refused" {
+  parents: List<GroupId?> = [none, 0, 1, 2, 3]
+  entries = parents.flat_map(parent => List.filled_by(4, id => Entry { id, parent, name: "A" }))
+  var accepted = 0
+  for number in 0..entries.size.pow(4) {
+    groups = List.filled_by(4, place => entries[number / entries.size.pow(place) % entries.size])
+    _ = OrgFile { defaults: Map(), groups }.org() catch _ { continue }
+    accepted += 1
+  }
+
+  // Four groups can form 64 trees, and each can be listed in 24 orders.
+  expect accepted == 64 * 24
+}
