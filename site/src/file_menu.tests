@@ -1,4 +1,7 @@
 import test_tabs { BrowserTab, css, open_tab }
+import ./rules/org { Org }
+import ./rules/org_file
+import ./rules/tree { Tree }
 import ./steps { group_names, row, set_value, totals }
 
 with test_tabs
@@ -50,4 +53,26 @@ test "loading the sample asks first, and can be undone" {
   expect totals(tab) == "22 groups · 35 overrides"
   tab.click("Undo")
   expect totals(tab) == "22 groups · 36 overrides"
+}
+
+// The proofs assume that the browser's JSON parser agrees with Stet's. JavaScript sorts keys that
+// look like numbers, gives some others a meaning, and rounds large numbers.
+test "awkward names, ids and values outlast an import, a reload and an export" {
+  (top, team) = (-1, 9_007_199_254_740_993)
+  var org = Org(Tree(top, "Top"))
+  org.add_group(team, top, "Team")
+  org.add_group(0, top, "Other team")
+  for name in ["b", "10", "2", "__proto__", "constructor", "null", "\"\\\n😀 "] {
+    org.add_setting(name, " ")
+    org.set(name, top, :text(name))
+    org.set(name, team, :empty)
+  }
+
+  tab = open_tab("/")
+  pick(tab, "Import JSON…")
+  drop(tab, "awkward.json", org_file.encode(org))
+  tab.click("Replace")
+  tab.reload()
+  pick(tab, "Export JSON")
+  expect org_file.decode(tab.downloads()[0].text()) == org
 }

@@ -98,7 +98,7 @@ pub fn OrgFile.org(self) -> Org fails BadFile {
 
   // A file is refused only if it isn't that of any organization.
   claim every written: Org {
-    if records(self, written) { succeeds }
+    if records(self, written) { succeeds and result == written }
   }
 
   tree = tree_of(@groups)
@@ -116,7 +116,14 @@ pub fn OrgFile.org(self) -> Org fails BadFile {
 
   settings = @defaults.keys()
     .map(name => Setting { name, default: @defaults[name], overrides: overrides_of(@groups, name) })
-  Org(tree, settings)
+  org = Org(tree, settings)
+  prove every written: Org {
+    if records(self, written) { org == written }
+  } by {
+    one_org_per_file(self, org, written)
+  }
+
+  org
 }
 
 fn overrides_of(entries: [Entry], name: Str) -> Overrides {
@@ -237,17 +244,72 @@ proof fn is_reached(entries: [Entry], written: Tree, grown: Tree, id: GroupId) {
   if written.parent(id) is some(parent) { is_reached(entries, written, grown, parent) }
 }
 
-pub fn encode(org: Org) -> Text { json.pretty(json.encode(OrgFile.of(org))) }
+pub fn encode(org: Org) -> Text {
+  claim any file: OrgFile { json.means(result, file) and records(file, org) }
+
+  json.pretty(json.encode(OrgFile.of(org)))
+}
 
 // It's strict, since a misspelled "overrides" would otherwise be read as inheriting everything.
 pub fn decode(text: Str) -> Org fails BadFile {
+  // `json.pretty` only promises `means`, so that its text also `means_strictly` is left to tests.
+  claim every file: OrgFile {
+    every org: Org {
+      if json.means_strictly(text, file) and records(file, org) { succeeds and result == org }
+    }
+  }
+
   file = json.decode_strict<OrgFile>(text) catch error { fail BadFile { reason: "{error}" } }
   file.org()
 }
 
 // Returns none unless the text describes a whole organization.
 pub fn read_saved(text: Str) -> OrgFile? {
+  claim every file: OrgFile {
+    every org: Org {
+      if json.means(text, file) and records(file, org) {
+        result is some(found) and records(found, org)
+      }
+    }
+  }
+
   file = try json.try_decode<OrgFile>(text)
   _ = file.org() catch _ { return none }
   file
+}
+
+// These are the calls that the page and its storage make, from a save to the next load.
+pub proof fn a_save_reads_back(org: Org) {
+  claim if OrgFile.of(org) returns file
+      and json.encode(file) returns text
+      and read_saved(text) returns saved {
+    saved is some(found) and if found.org() returns opened { opened == org }
+  }
+}
+
+// This shows that `records` leaves nothing out, such as whether a value is empty or inherited.
+proof fn one_org_per_file(file: OrgFile, first: Org, second: Org) {
+  require records(file, first) and records(file, second)
+  claim first == second
+
+  prove every id: GroupId { first.tree.groups.get(id) == second.tree.groups.get(id) } by {
+    same_group(file.groups, first.tree, second.tree, id)
+  }
+
+  prove first.tree == second.tree
+  prove every at, setting in first.settings {
+    every id: GroupId {
+      setting.overrides.get(id) == second.settings[at].overrides.get(id)
+    }
+  }
+
+  prove every at, setting in first.settings { setting == second.settings[at] }
+}
+
+proof fn same_group(entries: [Entry], first: Tree, second: Tree, id: GroupId) {
+  require records_tree(entries, first) and records_tree(entries, second)
+  decreases first.depth(id)
+  claim first.groups.get(id) == second.groups.get(id)
+
+  if first.parent(id) is some(parent) { same_group(entries, first, second, parent) }
 }

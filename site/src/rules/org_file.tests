@@ -59,3 +59,15 @@ test "every list of four groups is either read or refused" {
   // Four groups can form 64 trees, and each can be listed in 24 orders.
   expect accepted == 64 * 24
 }
+
+test "any names, ids and texts are exported and imported as they were" (
+  id: GroupId,
+  name: Name,
+  default: Filled,
+  own: Value?,
+) {
+  var org = Org(Tree(id, name))
+  org.add_setting(name, default)
+  org.set(name, id, own)
+  expect decode(encode(org)) == org
+}
