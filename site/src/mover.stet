@@ -2,7 +2,7 @@
 // and make it.
 import widgets/toasts
 import ./rules/moving { Effect }
-import ./rules/tree { GroupId, Move }
+import ./rules/tree { GroupId, Move, is_moved }
 import ./workspace { Plan, name_of }
 
 pub live plan: Plan? = if workspace.activity is :moving(planned) { planned } else { none }
@@ -49,6 +49,36 @@ pub fn set_carrying(should_carry: Bool) {
 }
 
 pub fn finish() {
+  // It makes the planned move, in the organization that's open at this moment.
+  claim before workspace.change_to(next) {
+    workspace.activity is :moving(plan)
+      and plan.parent is some(parent)
+      and is_moved(workspace.org.tree, next.tree, Move { group: plan.group, parent })
+      and if plan.carries {
+        moving.keeps_all_values(workspace.org, next)
+      } else {
+        identical(next.settings, workspace.org.settings)
+      }
+  }
+
+  // If the page says that no value changes, then none does.
+  claim before workspace.change_to(next) {
+    if @changed_count == 0 { moving.keeps_all_values(workspace.org, next) }
+  }
+
+  // It makes the change that was previewed, and no other.
+  claim before workspace.change_to(next) { identical(next, @outcome) }
+  claim workspace.change_to.calls.size <= 1
+  claim if old workspace.activity is :moving(plan)
+      and plan.parent is some(parent)
+      and (old workspace.org).tree.parent(plan.group) != parent
+      and (old workspace.org).tree.allows(Move { group: plan.group, parent }) {
+    workspace.change_to called
+  }
+
+  claim never uses workspace.save except [workspace.change_to]
+
+  proof maps_go_by_entries()
   made = @move else return
   consequence: Text = if @changed_count == 0 {
     "No value changed."
@@ -57,6 +87,7 @@ pub fn finish() {
   }
 
   moved = copy @outcome
-  workspace.change(org => org = moved)
+  prove if @changed_count == 0 { moving.keeps_all_values(workspace.org, moved) }
+  workspace.change_to(moved)
   toasts.show("Moved {name_of(made.group)} into {name_of(made.parent)}. {consequence}")
 }

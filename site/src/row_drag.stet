@@ -2,6 +2,7 @@
 import browser
 import extra/sortable/dragging
 import ./mover
+import ./rules/moving
 import ./rules/tree { GroupId }
 import ./workspace { name_of }
 
@@ -43,6 +44,9 @@ fn group_under_pointer() -> GroupId? {
 
 // A move that would change a value waits in the panel to be confirmed.
 fn put_down() {
+  claim before workspace.change_to(next) { moving.keeps_all_values(workspace.org, next) }
+  claim never uses workspace.save except [mover.finish]
+
   if mover.move is none {
     workspace.browse()
   } else if mover.changed_count == 0 {

@@ -1,7 +1,7 @@
 // The steps of a tidy: preview it, leave some settings out, and apply it.
 import ./rules/org { Org }
 import ./rules/report { Report }
-import ./rules/tidy { tidied }
+import ./rules/tidy { keeps_bottom_values, tidied }
 import ./workspace
 
 data Applied { outcome: Org, reports: List<Report> }
@@ -28,9 +28,28 @@ pub fn include(setting: Str, is_included: Bool) {
 }
 
 pub fn apply() {
+  // It keeps a tidy's rules for the organization that's open at this moment.
+  claim before workspace.change_to(next) {
+    now = workspace.org
+    identical(next.tree, now.tree)
+      and next.settings.size == now.settings.size
+      and every at, setting in now.settings {
+        keeps_bottom_values(now.tree, setting, next.settings[at])
+          and next.settings[at].overrides.size <= setting.overrides.size
+          and if @skipped.has(setting.name) { identical(next.settings[at], setting) }
+      }
+  }
+
+  // It makes the change that was previewed, and no other.
+  claim before workspace.change_to(next) { identical(next, @outcome) }
+  claim workspace.change_to.calls.size == 1
+  claim never uses workspace.save except [workspace.change_to]
+
+  proof maps_go_by_entries()
   tidy = copy @outcome
-  @last_applied = Applied { outcome: tidy, reports: report.reports(workspace.org, tidy) }
+  reports = report.reports(workspace.org, tidy)
+  workspace.change_to(tidy)
+  @last_applied = Applied { outcome: tidy, reports }
   @skipped.clear()
-  workspace.change(org => org = tidy)
   workspace.begin(:tidied)
 }

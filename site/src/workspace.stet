@@ -69,8 +69,16 @@ pub fn change(make_change: fn(edit Org)) {
   save()
 }
 
+// A claim can't look inside a closure, so a change that has claims is made through here.
+pub fn change_to(next: Org) {
+  claim before save() { identical(@org, next) }
+  claim save.calls.size == 1
+
+  change(org => org = copy next)
+}
+
 pub fn open(replacement: Org) {
-  change(org => org = copy replacement)
+  change_to(replacement)
   @chosen_group = none
 }
 
@@ -83,10 +91,16 @@ pub fn redo() {
 }
 
 fn save() {
+  claim before store(file) { identical(@org, old @org) and org_file.records(file, @org) }
+  claim store called
+
   browse()
   @hues.extend(@org)
-  @saved.set(OrgFile.of(@org))
+  store(OrgFile.of(@org))
 }
+
+// A claim can't name the slot's own function.
+fn store(file: OrgFile) { @saved.set(file) }
 
 fn saved_org() -> Org {
   @saved.value.org() catch _ { panic("`read_saved` accepted it") }

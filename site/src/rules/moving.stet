@@ -81,6 +81,11 @@ pub fn inheriting(org: Org, move: Move) -> Org {
   require org.tree.allows(move)
   claim identical(result.settings, org.settings) and is_moved(org.tree, result.tree, move)
 
+  // The page makes a drop without asking if its preview lists no group.
+  claim if effects(org, move) returns listed and listed.sum(effect => effect.groups.size) == 0 {
+    keeps_all_values(org, result)
+  }
+
   Org(org.tree.moved(move), org.settings)
 }
 
@@ -88,12 +93,9 @@ pub fn inheriting(org: Org, move: Move) -> Org {
 pub fn carrying(org: Org, move: Move) -> Org {
   require org.tree.allows(move)
   claim is_moved(org.tree, result.tree, move)
-  claim result.settings.size == org.settings.size
 
   // No setting changes for any group, at any level, inside or outside the branch that moved.
-  claim every at, setting in org.settings {
-    keeps_values(org.tree, setting, result.tree, result.settings[at])
-  }
+  claim keeps_all_values(org, result)
 
   // Every override that was there stays, so an explicitly empty value never becomes inherited.
   claim every at, setting in org.settings { keeps_overrides(setting, result.settings[at]) }
@@ -123,6 +125,12 @@ fn carried(setting: Setting, tree: Tree, new_tree: Tree, move: Move) -> Setting 
   }
 
   kept
+}
+
+pub spec fn keeps_all_values(org: Org, next: Org) -> Bool {
+  next.settings.size == org.settings.size and every at, setting in org.settings {
+    keeps_values(org.tree, setting, next.tree, next.settings[at])
+  }
 }
 
 pub spec fn keeps_values(tree: Tree, setting: Setting, new_tree: Tree, kept: Setting) -> Bool {
