@@ -2,6 +2,7 @@ import extra/panes { Pane, Panes }
 import widgets/dialog
 import widgets/toasts
 import widgets/tooltips
+import ./file_menu
 import ./group_form { DeleteForm, NewGroupForm, RenameForm }
 import ./import_form { ImportForm }
 import ./inspector { Inspector }
@@ -14,6 +15,17 @@ import ./tidy_panel { TidyPreview, TidyResult }
 import ./top_bar { TopBar }
 import ./value_form { ValueForm }
 import ./workspace
+
+// Only these can change the organization. So selecting, previewing, dragging and Escape can't.
+claim never uses workspace.save except [
+  tidy_panel.ApplyButton,
+  move_panel.MoveButton,
+  row_drag.put_down,
+  OpenForm,
+  file_menu.start_over,
+  workspace.undo,
+  workspace.redo,
+]
 
 const narrow_screen = "(max-width: 820px)"
 

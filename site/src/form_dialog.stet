@@ -1,4 +1,5 @@
 import widgets/dialog
+import ./cancel_button { CancelButton }
 import ./workspace
 
 // The frame that all of the page's forms share.
@@ -15,7 +16,7 @@ pub view FormDialog(
       <h2>{title}</h2>
       children()
       <footer>
-        <button type="button" on.click={workspace.browse()}>"Cancel"</button>
+        <CancelButton/>
         <button class={if is_destructive { "danger" } else { "primary" }} disabled={not is_ready}>
           {action_label}
         </button>

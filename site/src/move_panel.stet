@@ -2,6 +2,7 @@
 import fields
 import icons { Icon }
 import extra/data_table
+import ./cancel_button { CancelButton }
 import ./chip { Chip }
 import ./mover
 import ./workspace { Plan, name_of, names_of }
@@ -34,16 +35,17 @@ pub view MovePanel(plan: Plan) {
     if not mover.effects.is_empty() { <Effects/> }
   </div>
   <footer class="panel-buttons">
-    <button on.click={workspace.browse()}>"Cancel"</button>
-    <button
-      id="finish-move"
-      class="primary"
-      disabled={mover.move is none}
-      on.click={mover.finish()}
-    >
-      "Move"
-    </button>
+    <CancelButton/>
+    <MoveButton/>
   </footer>
+}
+
+view MoveButton() {
+  claim never uses workspace.save except [mover.finish]
+
+  <button id="finish-move" class="primary" disabled={mover.move is none} on.click={mover.finish()}>
+    "Move"
+  </button>
 }
 
 view Verdict(plan: Plan) {

@@ -32,17 +32,23 @@ fn move_for(planned: Plan) -> Move? {
 }
 
 pub fn start(group: GroupId) {
+  claim identical(workspace.org, old workspace.org)
+
   workspace.select(group)
   workspace.begin(:moving(Plan { group }))
 }
 
 pub fn aim(parent: GroupId?) {
+  claim identical(workspace.org, old workspace.org)
+
   if @plan is some(plan) and plan.parent != parent {
     workspace.begin(:moving(Plan { ..plan, parent }))
   }
 }
 
 pub fn set_carrying(should_carry: Bool) {
+  claim identical(workspace.org, old workspace.org)
+
   if @plan is some(plan) {
     workspace.begin(:moving(Plan { ..plan, carries: should_carry }))
   }

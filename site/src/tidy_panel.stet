@@ -1,5 +1,6 @@
 // Lists what a tidy would do, and afterward what it did.
 import icons { Icon }
+import ./cancel_button { CancelButton }
 import ./chip { Chip }
 import ./rules/report { Report, Step }
 import ./tidying
@@ -35,15 +36,15 @@ pub view TidyPreview() {
     }
   </div>
   <footer class="panel-buttons">
-    <button on.click={workspace.browse()}>
-      if tidying.proposals.is_empty() { "Close" } else { "Cancel" }
-    </button>
-    if not tidying.proposals.is_empty() {
-      <button class="primary" disabled={@after == @before} on.click={tidying.apply()}>
-        "Apply tidy"
-      </button>
-    }
+    <CancelButton label={if tidying.proposals.is_empty() { "Close" } else { "Cancel" }}/>
+    if not tidying.proposals.is_empty() { <ApplyButton disabled={@after == @before}/> }
   </footer>
+}
+
+view ApplyButton(disabled: Bool) {
+  claim never uses workspace.save except [tidying.apply]
+
+  <button class="primary" disabled={disabled} on.click={tidying.apply()}>"Apply tidy"</button>
 }
 
 pub view TidyResult() {

@@ -23,6 +23,8 @@ pub live done: List<Report> = if @last_applied is some(last) and last.outcome ==
 }
 
 pub fn include(setting: Str, is_included: Bool) {
+  claim identical(workspace.org, old workspace.org)
+
   @skipped.retain(name => name != setting)
   if not is_included { @skipped.push(setting) }
 }

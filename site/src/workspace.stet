@@ -57,11 +57,19 @@ pub fn names_of(ids: [GroupId]) -> Text {
   if names.is_empty() { last } else { "{names.join(", ")} and {last}" }
 }
 
-pub fn begin(next: Activity) { @activity = next }
+pub fn begin(next: Activity) {
+  claim identical(@org, old @org) and identical(@history, old @history)
+
+  @activity = next
+}
 
 pub fn open_form(form: Form) { @activity = :filling_in(form) }
 
-pub fn browse() { @activity = :browsing }
+pub fn browse() {
+  claim identical(@org, old @org) and identical(@history, old @history)
+
+  @activity = :browsing
+}
 
 // Makes a change as one step that can be undone.
 pub fn change(make_change: fn(edit Org)) {
