@@ -34,6 +34,8 @@ fn move_for(planned: Plan) -> Move? {
 pub fn start(group: GroupId) {
   claim identical(workspace.org, old workspace.org)
 
+  // An undo or another tab may have removed the group since its row was pressed.
+  if not workspace.org.tree.has(group) { return }
   workspace.select(group)
   workspace.begin(:moving(Plan { group }))
 }

@@ -97,3 +97,28 @@ test "a finger rests on a row to drag it, and the choice to carry comes after th
   expect row(tab, "Platform")[0] == "Time zone: Central (set here)"
   expect not tab.overflows_horizontally(css("html"))
 }
+
+test "the outline keeps the pointer during a drag, so that nothing else reacts to it" {
+  tab = open_tab("/")
+  hold(tab, "Support", "Tokyo")
+  tab.point_at("Tidy", 5.0, 5.0)
+  wait(1s)
+  expect not tab.is_visible("See how to write fewer overrides")
+
+  tab.pointer_up()
+  tab.point_at("Tidy", 6.0, 6.0)
+  wait(1s)
+  expect tab.is_visible("See how to write fewer overrides")
+}
+
+test "a group that goes between the press and the drag isn't lifted" {
+  tab = open_tab("/")
+  tab.click("Add group")
+  tab.type("Name", "Africa")
+  tab.press("enter")
+  drag_over(tab, "Africa")
+  tab.pointer_down()
+  tab.press("ctrl+z")
+  drag_over(tab, "Tokyo")
+  expect tab.count(css(".drag-label")) == 0 and tab.texts(css("h2")) == ["Northwind"]
+}

@@ -33,6 +33,8 @@ pub var hues = Hues(@org)
 pub var activity = Activity.browsing
 pub var history = undoing.History<Org>.new(max_steps: 200)
 
+tested claim if @activity is :moving(plan) { @org.tree.has(plan.group) }
+
 var chosen_group: GroupId? = none
 var chosen_setting = ""
 
