@@ -116,6 +116,14 @@ fn saved_org() -> Org {
   @saved.value.org() catch _ { panic("`read_saved` accepted it") }
 }
 
+// A frozen tab doesn't hear of other tabs' saves, and its next change would erase them.
+task catch_up {
+  loop {
+    await Window.wait_for(["visibilitychange"])
+    @saved.read_again()
+  }
+}
+
 // The history goes, or Undo would erase the other tab's work.
 fn follow_other_tab() {
   browse()

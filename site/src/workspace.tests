@@ -32,3 +32,26 @@ test "a damaged save is reported, and the sample is shown" {
   expect tab.has_text(role(:alert), "couldn't be read")
   expect totals(tab) == "22 groups · 35 overrides"
 }
+
+test "a tab that slept through another's change catches up, and doesn't tidy it away" {
+  tab = open_tab("/")
+  set_value(tab, "Support", "Language", "Spanish")
+  newer = (tab.stored(:local, "organization") else "").replace("Spanish", "Welsh")
+  tab.hide()
+  tab.store(:local, "organization", newer, is_heard: false)
+  tab.show()
+  tab.click("Tidy")
+  tab.click("Apply tidy")
+  tab.reload()
+  expect row(tab, "Support")[1] == "Language: Welsh (set here)"
+}
+
+test "leaving the tab and coming back loses no work, even work that couldn't be saved" {
+  tab = open_tab("/")
+  set_value(tab, "Support", "Language", "Spanish")
+  tab.set_storage_full(each(false, true))
+  set_value(tab, "Support", "Language", "Scottish Gaelic")
+  tab.hide()
+  tab.show()
+  expect row(tab, "Support")[1] == "Language: Scottish Gaelic (set here)" and tab.is_enabled("Undo")
+}
