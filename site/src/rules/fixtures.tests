@@ -19,6 +19,16 @@ pub fn setting_of(overrides: [(GroupId, Str)]) -> Setting {
   setting
 }
 
+// A plain model of inheritance, which shares no code with setting.stet.
+pub fn setter_of(tree: Tree, setting: Setting, id: GroupId) -> GroupId? {
+  tree.path(id).last_where(above => setting.overrides.has(above))
+}
+
+pub fn value_of(tree: Tree, setting: Setting, id: GroupId) -> Value {
+  setter = setter_of(tree, setting, id) else return :text(setting.default)
+  setting.overrides[setter]
+}
+
 // There are few values, so that generated groups often agree with each other or with the default.
 table Choice | text: Str? {
   inherit    | none

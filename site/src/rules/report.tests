@@ -1,4 +1,4 @@
-import ./fixtures { Seed, grow, setting_of, tree_of }
+import ./fixtures { Seed, grow, setter_of, setting_of, tree_of, value_of }
 import ./tidy { tidied }
 
 // The top has one office, 1, which has the teams 2 to 5.
@@ -51,4 +51,28 @@ test "following the steps by hand gives the tidy overrides" (seeds: List<Seed>) 
 
   for id, value in written { expect kept.put(id, value) is none }
   expect kept == after.overrides
+}
+
+test "each reason that a report gives is true, and it names every group that changes" (
+  seeds: List<Seed>,
+) {
+  (tree, before) = grow(seeds)
+  org = Org(tree, [before])
+  after = tidied(org).settings[0]
+  report = reports(org, tidied(org)).first() else return
+  upper = tree.upper_groups()
+  for step in report.steps {
+    match step {
+      :lifted(_, from, to) => expect from.all(id => id != to and setter_of(tree, after, id) == to)
+      :removed_repeat(value, id, source) => expect source != id
+        and setter_of(tree, after, id) == source
+        and value_of(tree, after, id) == value
+      :removed_unneeded(_, id) => expect upper.has(id)
+      :added(value, id) =>
+        expect not before.overrides.has(id) and value_of(tree, before, id) == value
+    }
+  }
+
+  changed = tree.groups.keys().filter(id => value_of(tree, before, id) != value_of(tree, after, id))
+  expect report.changed_groups.sorted() == changed and changed.all(id => upper.has(id))
 }

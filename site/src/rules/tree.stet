@@ -87,7 +87,11 @@ pub fn Tree.path(self, id: GroupId) -> List<GroupId> {
 }
 
 // Every group, with each one somewhere after its parent.
-pub fn Tree.top_down(self) -> List<GroupId> { @groups.keys().sorted_by(id => @depth(id)) }
+pub fn Tree.top_down(self) -> List<GroupId> {
+  claim every id: GroupId { result.has(id) == @has(id) }
+
+  @groups.keys().sorted_by(id => @depth(id))
+}
 
 pub fn Tree.unused_id(self) -> GroupId {
   claim not @has(result)
