@@ -1,6 +1,6 @@
 // What the outline shows for each group and setting.
 import ./org { Org }
-import ./setting { Value }
+import ./setting { Value, effective }
 import ./tree { GroupId, Name }
 
 // The last three appear only in a preview.
@@ -16,6 +16,28 @@ pub data Cell { key setting: Name, value: Value, kind: CellKind }
 
 // `next` is what a previewed change would make of `now`, or else is the same as `now`.
 pub fn cells(now: Org, next: Org, id: GroupId) -> List<Cell> {
+  require next.settings.size == now.settings.size
+  claim result.size == now.settings.size
+  claim every at, cell in result {
+    (before, after) = (now.settings[at], next.settings[at])
+    (had, has) = (before.overrides.get(id), after.overrides.get(id))
+    (was, becomes) = (effective(now.tree, before, id), effective(next.tree, after, id))
+    cell.setting == before.name and match cell.kind {
+      :inherited => had is none and has is none and cell.value == becomes and was == becomes
+      :changed => had is none and has is none and cell.value == becomes and was != becomes
+      :own => had == cell.value and has == cell.value
+      :written => had != cell.value and has == cell.value
+      :removed => had == cell.value and has is none
+    }
+  }
+
+  // No value changes without a mark.
+  claim every at, cell in result {
+    if cell.kind is :inherited | :own {
+      effective(now.tree, now.settings[at], id) == effective(next.tree, next.settings[at], id)
+    }
+  }
+
   List.filled_by(now.settings.size, at => {
     (before, after) = (now.settings[at], next.settings[at])
     value = after.value(next.tree, id)
