@@ -1,0 +1,59 @@
+import ./fixtures { Seed, grow, seeds_from, value_of }
+
+// The counts of overrides, of rewritten overrides and of changed values, in order of importance.
+type Score = (Int, Int, Int)
+
+const all_values: List<Value> = [:empty, :text("a"), :text("b"), :text("d")]
+
+fn total(scores: [Score]) -> Score {
+  (scores.sum(it => it.0), scores.sum(it => it.1), scores.sum(it => it.2))
+}
+
+// What it takes for one group to have the value `held`, under a parent that has `above`.
+fn score(tree: Tree, setting: Setting, id: GroupId, above: Value, held: Value) -> Score {
+  own: Value? = if held == above { none } else { held }
+  (
+    Int(own is not none),
+    Int(own != setting.overrides.get(id)),
+    Int(held != value_of(tree, setting, id)),
+  )
+}
+
+// Unlike the planner, this tries every value at every upper group, even one that's not used below.
+fn best_score(tree: Tree, setting: Setting) -> Score {
+  var best = Map<(GroupId, Value), Score>()
+  for id in reverse 0..tree.groups.size {
+    children = tree.groups.keys().filter(child => tree.parent(child) == id)
+    allowed =
+      all_values.filter(held => not children.is_empty() or held == value_of(tree, setting, id))
+    for above in all_values {
+      scores = allowed.map(held => {
+        total([score(tree, setting, id, above, held)] + children.map(child => best[(child, held)]))
+      })
+
+      best[(id, above)] = scores.min() else panic("a group may keep its value")
+    }
+  }
+
+  best[(tree.top, :text(setting.default))]
+}
+
+fn planned_score(tree: Tree, setting: Setting) -> Score {
+  values = best_values(tree, setting)
+  total(values.map((id, held) => {
+    above = tree.parent(id).map(parent => values[parent]) else :text(setting.default)
+    score(tree, setting, id, above, held)
+  }))
+}
+
+test "no plan is better, even on a tie" (seed: u64) {
+  for size in 1..=30 {
+    (tree, setting) = grow(seeds_from(seed, size))
+    expect planned_score(tree, setting) == best_score(tree, setting)
+  }
+}
+
+test "a plan never has more overrides, even before tidy.stet checks it" (seeds: List<Seed>) {
+  (tree, setting) = grow(seeds)
+  expect planned_score(tree, setting).0 <= setting.overrides.size
+}
