@@ -44,7 +44,10 @@ pub data Seed { parent: u8, choice: Choice }
 // Generated seeds lean toward a few numbers. These are spread evenly, so their trees vary more.
 pub fn seeds_from(seed: u64, count: Size) -> List<Seed> {
   var dice = random.new(seed)
-  List.filled_by(count, _ => Seed { parent: u8(dice.below(256)), choice: Choice.all[dice.below(Choice.all.size)] })
+  List.filled_by(count, _ => Seed {
+    parent: u8(dice.below(256)),
+    choice: Choice.all[dice.below(Choice.all.size)],
+  })
 }
 
 // Builds a group for each seed, the first of which is the top.

@@ -35,6 +35,15 @@ pub fn Org.setting(self, name: Str) -> read Setting? {
 
 pub fn Org.set(edit self, name: Str, id: GroupId, own: Value?) {
   require @tree.has(id)
+  claim identical(@tree, old @tree) and @settings.size == old @settings.size
+
+  // Just that one override changes, and to just what was asked for, whether that's empty or none.
+  claim every at, setting in old @settings {
+    every group: GroupId {
+      @settings[at].overrides.get(group)
+        == if setting.name == name and group == id { own } else { setting.overrides.get(group) }
+    }
+  }
 
   at = @settings.find_where(setting => setting.name == name) else return
   @settings[at].set(id, own)
@@ -65,6 +74,13 @@ pub fn Org.add_group(edit self, id: GroupId, parent: GroupId, name: Name) {
 pub fn Org.rename_group(edit self, id: GroupId, name: Name) { @tree.rename(id, name) }
 
 pub fn Org.remove_branch(edit self, branch: GroupId) {
+  claim @settings.size == old @settings.size
+
+  // The groups that remain keep their overrides.
+  claim every at, setting in old @settings {
+    every id, _ in @tree.groups { @settings[at].overrides.get(id) == setting.overrides.get(id) }
+  }
+
   @tree = @tree.without(branch)
   for edit setting in @settings { setting.overrides.retain((id, _) => @tree.has(id)) }
 }

@@ -57,6 +57,7 @@ pub fn Tree.upper_groups(self) -> Set<GroupId> {
 pub spec fn in_branch(tree: Tree, id: GroupId, branch: GroupId) -> Bool {
   decreases tree.depth(id)
   claim if result { tree.depth(id) >= tree.depth(branch) }
+  claim if tree.has(id) and branch == tree.top { result }
 
   id == branch or (tree.parent(id) is some(parent) and in_branch(tree, parent, branch))
 }
@@ -128,6 +129,10 @@ pub fn Tree.without(self, branch: GroupId) -> Tree {
 pub data Move { group: GroupId, parent: GroupId }
 
 pub fn Tree.allows(self, move: Move) -> Bool {
+  // Only a move of a group into its own branch is refused. Every group is in the top's.
+  claim result
+    == (@has(move.group) and @has(move.parent) and not in_branch(self, move.parent, move.group))
+
   @has(move.group)
     and @has(move.parent)
     and move.group != @top
