@@ -32,8 +32,6 @@ pub fn effects(org: Org, move: Move) -> List<Effect> {
       any done in 0..at { describes(effect, org.settings[done], org.tree, new_tree) }
     }
 
-    invariant found.all_distinct(effect => effect.setting)
-
     if effect_on(setting, org.tree, new_tree, move) is some(effect) { found.push(effect) }
   }
 

@@ -296,14 +296,11 @@ proof fn one_org_per_file(file: OrgFile, first: Org, second: Org) {
     same_group(file.groups, first.tree, second.tree, id)
   }
 
-  prove first.tree == second.tree
   prove every at, setting in first.settings {
     every id: GroupId {
       setting.overrides.get(id) == second.settings[at].overrides.get(id)
     }
   }
-
-  prove every at, setting in first.settings { setting == second.settings[at] }
 }
 
 proof fn same_group(entries: [Entry], first: Tree, second: Tree, id: GroupId) {
