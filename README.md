@@ -27,27 +27,50 @@ These are open to the owner to change.
 
 ## The rules, and how they're kept
 
-These are proved for every tree and every setting, for calls that return.
+### Proved
 
-| Rule | In site/src/rules |
-|-|-|
-| A tidy never changes a value at a bottom-level group. | tidy.stet |
-| A tidy never increases the number of overrides. This one is checked on every call: a setting is left as it was unless its new arrangement has fewer. | tidy.stet |
-| A move that carries its values changes no value for any group, and keeps every override that was there. | moving.stet |
-| For any one setting, a move's preview has just the groups whose value would change, with the right old and new values. Gathering those previews into a list is only tested. | moving.stet |
-| A group's value comes from the nearest override at or above it, or else from the default. An empty override gives an empty value, and a value is empty only if that nearest override is. | setting.stet |
-| No group is ever orphaned or inside itself. | tree.stet |
+These hold for every organization. The proofs are about calls that return, so that nothing panics or hangs is only tested.
 
-These are only tested.
+| Rule | Where the proof stops | In site/src/rules |
+|-|-|-|
+| A tidy never changes a value at a bottom-level group, or a setting that's unticked. | A tidy that did nothing would pass. | tidy.stet |
+| A move keeps every group and its name, and only the moved group gets a new parent. | | tree.stet, moving.stet |
+| A move that carries its values changes no value for any group, keeps every override that was there, and writes only to the moved group. | That it writes no more overrides than it needs is only tested. | moving.stet |
+| A move's preview lists every value that would change, once, with its old and new values, and lists nothing else. | | moving.stet |
+| A group's value comes from the nearest override at or above it, or else from the default. An empty override gives an empty value, and a value is empty only if that nearest override is. | The panel's trail of levels is only tested. | setting.stet |
+| Setting, emptying or inheriting a value changes just that override. Deleting a branch leaves the other groups' overrides alone. | That the forms ask for the right change is only tested. | org.stet |
+| A save reads back as the same organization, so empty stays apart from inherited. | The browser's storage and JSON parser, and the page's calls to them, are only tested. | org_file.stet |
+| An export records the whole organization, with empty apart from inherited. Importing strict JSON that records an organization gives just that one. | That an export is still strict JSON once it's indented is only tested, as are the download and the upload. | org_file.stet |
+| Each lift, removal and addition that a tidy lists did happen. The group in "which inherits it from" is the right one, and so is the list of groups whose value changes. | That no step is left out is only tested. So are the reasons "so that it keeps its value" and "no bottom-level group needs it". | report.stet |
+| Each of the outline's cells has the right value and mark, and in a preview no value changes without a mark. | That the outline asks for the right preview is only tested. | grid.stet |
+| No group is ever orphaned or inside itself, no override outlives its group, and no two settings have exactly the same name. | | tree.stet, org.stet |
+
+These are about the page's handlers, and the organization that's open when one runs. They rest on Stet's model of a page, which is experimental. They follow a change until it's handed to the browser's storage, and none says what's drawn.
+
+| Rule | Where the proof stops | In site/src |
+|-|-|-|
+| Applying a tidy makes just the change that was previewed, which keeps every bottom-level value. | | tidying.stet |
+| Finishing a move makes just the move that was planned and previewed. If it carries its values, none changes. | That the plan is what was pointed at and ticked is only tested. | mover.stet |
+| A drop that's made without asking changes no value. | That a harmless drop is made at once is only tested. | row_drag.stet |
+| Starting a preview, adjusting it and pressing Cancel leave the organization as it was, and save nothing. | That Escape cancels is only tested. | workspace.stet, mover.stet, tidying.stet, cancel_button.stet |
+| Nothing is saved except by Apply tidy, Move, a drop, a form, starting over, Undo or Redo. | What those last four do is only tested. | app.stet |
+
+### Checked on every call
+
+**A tidy never increases the number of overrides.** The planner that proposes an arrangement isn't proved. So each time, tidy.stet counts the proposal's overrides, and leaves the setting as it was unless there are fewer. The claims about the count, in tidy.stet and tidying.stet, hold only because of that check. They show that no tidy gets around it.
+
+### Only tested
+
+Besides what the tables name:
 
 - That a tidy saves anything at all, and that it finds the fewest overrides possible. It's compared with a search of every arrangement, on generated trees of seven groups.
-- That its list of steps accounts for every override that it changed.
-- That saving, exporting and importing lose nothing, and keep empty apart from inherited.
+- That on a tie it rewrites the fewest overrides, and then changes the fewest upper groups. It's compared with a plain model, on trees of up to 30 groups. Nothing says which it picks if those tie too.
+- That another tab's change cancels whatever was about to be done here, and that a tab which slept through one catches up when it's shown. If two tabs save within a few milliseconds, one change can still be lost.
 - All that the page draws, and that its buttons, forms and drags call the right rules. The largest organization tested has 1,000 groups and 12 settings. At that size, applying a tidy took under a second, and scrolling under a drag was choppy.
 
 ## The code
 
-site/src/rules has the rules, with no vars or views. In site/src, workspace.stet holds the organization and its history, mover.stet and tidying.stet hold a move or a tidy in progress, and most other files are views, with their styles and tests beside them.
+site/src/rules has the rules, with no vars or views. In site/src, workspace.stet holds the organization and its history, mover.stet and tidying.stet hold a move or a tidy in progress, and most other files are views, with their styles and tests beside them. `stet prove` writes proofs/found, so that other machines needn't repeat its long searches.
 
 The page uses Stet's look, tree_view, data_table, panes, code_view, undo, uploads, icons, dialog, menus, toasts, tooltips, shortcuts and combobox. It leaves these parts:
 
