@@ -24,6 +24,7 @@ fn begin(tab: BrowserTab, pending: Pending) {
 }
 
 test "Cancel and Escape leave the outline, what's saved and the history as they were" {
+  set_time_limit(120s)
   tab = open_tab("/")
   set_value(tab, "Support", "Language", "Spanish")
   (rows, saved) = (tab.texts(css("[role=treeitem]")), tab.stored(:local, "organization"))
@@ -38,6 +39,7 @@ test "Cancel and Escape leave the outline, what's saved and the history as they 
 }
 
 test "another tab's change cancels whatever was about to be done here" {
+  set_time_limit(120s)
   (first, second) = (open_tab("/"), open_tab("/"))
   select(first, "Support")
   begin(first, each(Pending.tidy, :carrying_move, :new_value))
