@@ -76,3 +76,11 @@ test "awkward names, ids and values outlast an import, a reload and an export" {
   pick(tab, "Export JSON")
   expect org_file.decode(tab.downloads()[0].text()) == org
 }
+
+test "the question about starting over goes once another tab has made a change" {
+  (first, second) = (open_tab("/"), open_tab("/"))
+  pick(first, "Start from scratch…")
+  expect first.is_visible("Replace Northwind?")
+  set_value(second, "Support", "Language", "Spanish")
+  expect not first.is_visible("Replace Northwind?")
+}
