@@ -2,7 +2,6 @@ import extra/panes { Pane, Panes }
 import widgets/dialog
 import widgets/toasts
 import widgets/tooltips
-import ./file_menu
 import ./group_form { DeleteForm, NewGroupForm, RenameForm }
 import ./import_form { ImportForm }
 import ./inspector { Inspector }
@@ -17,12 +16,12 @@ import ./value_form { ValueForm }
 import ./workspace
 
 // Only these can change the organization. So selecting, previewing, dragging and Escape can't.
+// Each one that asks first belongs to an Activity, which ends if the organization changes meanwhile.
 claim never uses workspace.save except [
   tidy_panel.ApplyButton,
   move_panel.MoveButton,
   row_drag.put_down,
   OpenForm,
-  file_menu.start_over,
   workspace.undo,
   workspace.redo,
 ]
