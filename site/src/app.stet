@@ -2,6 +2,7 @@ import extra/panes { Pane, Panes }
 import widgets/dialog
 import widgets/toasts
 import widgets/tooltips
+import ./file_menu { StartOverForm }
 import ./group_form { DeleteForm, NewGroupForm, RenameForm }
 import ./import_form { ImportForm }
 import ./inspector { Inspector }
@@ -83,6 +84,7 @@ view OpenForm(form: workspace.Form) {
     :rename(group) => <RenameForm group={group}/>
     :delete(group) => <DeleteForm group={group}/>
     :import_file => <ImportForm/>
+    :start_over(fresh) => <StartOverForm fresh={fresh}/>
     :new_setting => <SettingForm key={0} existing={none}/>
     :setting(name) => <SettingForm key={name} existing={workspace.org.setting(name)}/>
     :value(group, name) => if workspace.org.setting(name) is some(setting) {

@@ -1,7 +1,7 @@
 import browser
 import icons { Icon }
-import widgets/dialog
 import widgets/menus
+import ./form_dialog { FormDialog }
 import ./rules/org { Org }
 import ./rules/org_file
 import ./rules/sample
@@ -24,12 +24,15 @@ fn download() {
   Files.download(File([org_file.encode(workspace.org)], "settings.json"))
 }
 
-action start_over(fresh: Org) {
-  skip if running
+fn start_over(fresh: Org) { workspace.open_form(:start_over(fresh)) }
 
-  question = "Replace {workspace.name_of(workspace.org.tree.top)}?"
-  detail = "Undo can bring it back, until you close or reload this page."
-  if await dialog.confirm(question, detail: detail, accept: "Replace", is_destructive: true) {
-    workspace.open(fresh)
-  }
+pub view StartOverForm(fresh: Org) {
+  <FormDialog
+    title="Replace {workspace.name_of(workspace.org.tree.top)}?"
+    action_label="Replace"
+    is_destructive
+    on.save={workspace.open(fresh)}
+  >
+    <p>"Undo can bring it back, until you leave this page or make a change in another tab."</p>
+  </FormDialog>
 }

@@ -15,6 +15,7 @@ pub type Form =
   | new_setting
   | setting(Name)
   | import_file
+  | start_over(fresh: Org)
 
 pub data Plan { group: GroupId, parent: GroupId? = none, carries: Bool = false }
 
