@@ -1,5 +1,5 @@
 import test_tabs { css, open_tab }
-import ./steps { row, select, totals, values }
+import ./steps { row, select, set_value, totals, values }
 
 with test_tabs
 
@@ -75,4 +75,14 @@ test "a setting that's unticked is left for a later tidy" {
   tab.click("Apply tidy")
   tab.click("Tidy")
   expect tab.is_visible("Nothing to tidy") and tab.count(css(".spare")) == 0
+}
+
+test "Undo tidy isn't offered when it would undo a later edit" {
+  tab = open_tab("/")
+  tab.click("Tidy")
+  tab.click("Apply tidy")
+  set_value(tab, "Kiosks", "Screen lock", "never")
+  set_value(tab, "Kiosks", "Screen lock", "1 min")
+  tab.click("Show what the tidy did")
+  expect not tab.is_visible("Undo tidy")
 }
