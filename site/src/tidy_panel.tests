@@ -1,4 +1,4 @@
-import test_tabs { css, open_tab }
+import test_tabs { BrowserTab, css, open_tab }
 import ./steps { row, select, set_value, totals, values }
 
 with test_tabs
@@ -85,4 +85,39 @@ test "Undo tidy isn't offered when it would undo a later edit" {
   set_value(tab, "Kiosks", "Screen lock", "1 min")
   tab.click("Show what the tidy did")
   expect not tab.is_visible("Undo tidy")
+}
+
+// Each of these leaves the organization as it found it.
+type Detour = look_around | edit_and_edit_back | edit_and_undo | undo_and_redo | other_tab
+
+fn take_detour(tab: BrowserTab, detour: Detour) {
+  match detour {
+    :look_around => select(tab, "Legal")
+    :edit_and_edit_back => {
+      set_value(tab, "Kiosks", "Screen lock", "never")
+      set_value(tab, "Kiosks", "Screen lock", "1 min")
+    }
+    :edit_and_undo => {
+      set_value(tab, "Kiosks", "Screen lock", "never")
+      tab.click("Undo")
+    }
+    :undo_and_redo => if tab.is_enabled("Undo") {
+      tab.click("Undo")
+      tab.click("Redo")
+    }
+    :other_tab => take_detour(open_tab("/"), :edit_and_undo)
+  }
+}
+
+test "whenever Undo tidy is offered, it brings back just what was there before the tidy" {
+  set_time_limit(120s)
+  tab = open_tab("/")
+  untidy = tab.texts(css("[role=treeitem]"))
+  tab.click("Tidy")
+  tab.click("Apply tidy")
+  take_detour(tab, Detour.all[each(0..Detour.all.size)])
+  tab.click("Show what the tidy did")
+  if not tab.is_visible("Undo tidy") { return }
+  tab.click("Undo tidy")
+  expect tab.texts(css("[role=treeitem]")) == untidy
 }
