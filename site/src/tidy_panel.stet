@@ -61,7 +61,9 @@ pub view TidyResult() {
   // These aren't where Apply was, so that a double click doesn't dismiss the list.
   <footer class="panel-buttons from-start">
     <button on.click={workspace.browse()}>"Done"</button>
-    <button class="ghost" on.click={workspace.undo()}>"Undo tidy"</button>
+    if tidying.is_latest_change {
+      <button class="ghost" on.click={workspace.undo()}>"Undo tidy"</button>
+    }
   </footer>
 }
 

@@ -4,7 +4,7 @@ import ./rules/report { Report }
 import ./rules/tidy { keeps_bottom_values, tidied }
 import ./workspace
 
-data Applied { outcome: Org, reports: List<Report> }
+data Applied { outcome: Org, reports: List<Report>, revision: Int }
 
 pub var skipped = List<Text>()
 var last_applied: Applied? = none
@@ -21,6 +21,9 @@ pub live done: List<Report> = if @last_applied is some(last) and last.outcome ==
 } else {
   []
 }
+
+// Later edits can lead back to a tidy's outcome, and Undo would then take back one of those.
+pub live is_latest_change = @last_applied?.revision == workspace.revision
 
 pub fn include(setting: Str, is_included: Bool) {
   claim identical(workspace.org, old workspace.org)
@@ -51,7 +54,7 @@ pub fn apply() {
   tidy = copy @outcome
   reports = report.reports(workspace.org, tidy)
   workspace.change_to(tidy)
-  @last_applied = Applied { outcome: tidy, reports }
+  @last_applied = Applied { outcome: tidy, reports, revision: workspace.revision }
   @skipped.clear()
   workspace.begin(:tidied)
 }

@@ -34,6 +34,9 @@ pub var hues = Hues(@org)
 pub var activity = Activity.browsing
 pub var history = undoing.History<Org>.new(max_steps: 200)
 
+// This goes up with every change, undo and redo, here or in another tab.
+pub var revision = 0
+
 tested claim if @activity is :moving(plan) { @org.tree.has(plan.group) }
 
 var chosen_group: GroupId? = none
@@ -105,9 +108,14 @@ fn save() {
   claim before store(file) { identical(@org, old @org) and org_file.records(file, @org) }
   claim store called
 
-  browse()
-  @hues.extend(@org)
+  note_change()
   store(OrgFile.of(@org))
+}
+
+fn note_change() {
+  browse()
+  @revision += 1
+  @hues.extend(@org)
 }
 
 // A claim can't name the slot's own function.
@@ -127,8 +135,7 @@ task catch_up {
 
 // The history goes, or Undo would erase the other tab's work.
 fn follow_other_tab() {
-  browse()
   @org = saved_org()
-  @hues.extend(@org)
   @history.clear()
+  note_change()
 }
