@@ -1,5 +1,7 @@
 import test_tabs { open_tab }
-import ./steps { row, totals, values }
+import ./rules/org { Org }
+import ./rules/tree { Tree }
+import ./steps { open_with, row, saved_org, totals, values }
 
 with test_tabs
 
@@ -28,4 +30,12 @@ test "a setting can be renamed, given another default and deleted" {
   tab.click("Edit the Locale setting")
   tab.click("Delete this setting and its 7 overrides")
   expect totals(tab) == "22 groups · 28 overrides" and values(tab).size == 4
+}
+
+test "renaming a setting leaves its default as it was" {
+  tab = open_with(Org(Tree(1, "Top"), [Setting { name: "Prompt", default: "$ " }]))
+  tab.click("Edit the Prompt setting")
+  tab.type("Name", "Shell prompt")
+  tab.click("Save")
+  expect saved_org(tab).settings == [Setting { name: "Shell prompt", default: "$ " }]
 }
