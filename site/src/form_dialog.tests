@@ -1,0 +1,40 @@
+import test_tabs { css }
+import ./rules/org { Org }
+import ./rules/tree { Tree }
+import ./steps { open_with, saved_org, select }
+
+with test_tabs
+
+// Only an import can bring in these.
+const untidy_texts: List<Text> = [" padded\t", " ", "two\r\nlines\n"]
+
+fn org_with(text: Str) -> Org {
+  var org = Org(Tree(1, " Top "))
+  org.add_group(2, 1, "Team")
+  org.add_setting(" Banner ", text)
+  org.set(" Banner ", 1, :text(text))
+  org
+}
+
+test "a form that's saved as it opened changes nothing" {
+  set_time_limit(120s)
+  org = org_with(untidy_texts[each(0..untidy_texts.size)])
+  tab = open_with(org)
+  for opener in ["Rename", css(".headings .cell"), css(".values button.icon")] {
+    tab.click(opener)
+    tab.click("Save")
+    expect saved_org(tab) == org and tab.is_disabled("Undo")
+  }
+}
+
+test "picking another group's value gives exactly that value" {
+  set_time_limit(120s)
+  text = untidy_texts[each(0..untidy_texts.size)]
+  tab = open_with(org_with(text))
+  select(tab, "Team")
+  tab.click(css(".values button.icon"))
+  tab.press_in("New value", "down")
+  tab.click(css("[role=option]"))
+  tab.click("Save")
+  expect saved_org(tab).settings[0].overrides.get(2) == some(:text(text))
+}
