@@ -1,7 +1,7 @@
 // Adds, renames and deletes groups.
-import unicode
 import ./form_dialog { FormDialog }
 import ./rules/tree { GroupId, Name }
+import ./rules/typing
 import ./workspace { name_of }
 
 pub view NewGroupForm(parent: GroupId) {
@@ -31,7 +31,7 @@ pub view RenameForm(group: GroupId) {
 
 view NameForm(title: Str, action_label: Str, initial: Str = "", on.save: Name) {
   var typed: Text = initial
-  live name: Text = unicode.trim(@typed)
+  live name = typing.meant(@typed, [initial])
 
   <FormDialog
     title={title}

@@ -2,14 +2,15 @@
 import unicode
 import ./form_dialog { FormDialog }
 import ./rules/setting { Setting }
+import ./rules/typing
 import ./workspace
 
 pub view SettingForm(existing: Setting?) {
   var typed_name: Text = existing?.name else ""
   var typed_default: Text = existing?.default else ""
 
-  live name: Text = unicode.trim(@typed_name)
-  live default: Text = unicode.trim(@typed_default)
+  live name = typing.meant(@typed_name, [existing?.name else ""])
+  live default = typing.meant(@typed_default, [existing?.default else ""])
   live is_taken = existing?.name != @name and workspace.org.settings.any(other => {
     existing?.name != other.name and unicode.name_key(other.name) == unicode.name_key(@name)
   })

@@ -6,6 +6,7 @@ import ./form_dialog { FormDialog }
 import ./rules/provenance
 import ./rules/setting { Setting, Value }
 import ./rules/tree { GroupId }
+import ./rules/typing
 import ./workspace
 
 type Choice = inherit | text | empty
@@ -20,18 +21,20 @@ pub view ValueForm(group: GroupId, setting: Setting) {
   var choice = choice_for(setting.overrides.get(group))
   var typed: Text = if setting.overrides.get(group) is some(:text(text)) { text } else { "" }
 
+  live in_use = setting.texts()
+  live meant = typing.meant(@typed, @in_use)
+
   // A blank field could mean either empty or inherited, so the form waits to be told which.
-  live trimmed: Text = unicode.trim(@typed)
-  live is_ready = @choice != :text or not @trimmed.is_empty()
+  live is_ready = @choice != :text or not @meant.is_empty()
   live own: Value? = match @choice {
-    :text if @is_ready => :text(@trimmed)
+    :text if @is_ready => :text(@meant)
     :empty => :empty
     else => none
   }
 
   live reach = provenance.reach(workspace.org.tree, setting, group, @own)
-  live suggestions = setting.texts()
-    .filter(text => text != @typed and unicode.lower(text).contains(unicode.lower(@trimmed)))
+  live suggestions =
+    @in_use.filter(text => text != @typed and unicode.lower(text).contains(unicode.lower(@meant)))
 
   fn enter(text: Str) {
     @typed = text
