@@ -38,3 +38,11 @@ test "picking another group's value gives exactly that value" {
   tab.click("Save")
   expect saved_org(tab).settings[0].overrides.get(2) == some(:text(text))
 }
+
+test "adding to a value keeps its line breaks" {
+  tab = open_with(org_with("Staff only\nNo photos"))
+  tab.click(css(".values button.icon"))
+  tab.press("!")
+  tab.click("Save")
+  expect saved_org(tab).settings[0].texts() == ["Staff only\nNo photos!"]
+}
