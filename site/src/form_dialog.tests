@@ -1,4 +1,4 @@
-import test_tabs { css }
+import test_tabs { css, role }
 import ./rules/org { Org }
 import ./rules/tree { Tree }
 import ./steps { open_with, saved_org, select }
@@ -45,4 +45,17 @@ test "adding to a value keeps its line breaks" {
   tab.press("!")
   tab.click("Save")
   expect saved_org(tab).settings[0].texts() == ["Staff only\nNo photos!"]
+}
+
+test "typing a letter and deleting it leaves a value or a default as it was" {
+  set_time_limit(120s)
+  org = org_with(each("one\ntwo", "\n", "\ttab 😀 "))
+  tab = open_with(org)
+  for (opener, field) in [(".values button.icon", "New value"), (".headings .cell", "Default")] {
+    tab.click(css(opener))
+    tab.press_in(role(:field, field), "x")
+    tab.press("Backspace")
+    tab.click("Save")
+    expect saved_org(tab) == org
+  }
 }
