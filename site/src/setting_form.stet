@@ -39,7 +39,11 @@ pub view SettingForm(existing: Setting?) {
     }
     <label>
       "Default"
-      <input aria-label="Default" autocomplete="off" value={edit @typed_default}/>
+      if typing.has_line_break(existing?.default else "") {
+        <textarea aria-label="Default" value={edit @typed_default}></textarea>
+      } else {
+        <input aria-label="Default" autocomplete="off" value={edit @typed_default}/>
+      }
       <small>"It applies wherever no group sets a value, and can't be empty."</small>
     </label>
     if existing is some(setting) {

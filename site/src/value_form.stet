@@ -20,6 +20,7 @@ table choice_for(own: Value?) -> Choice {
 pub view ValueForm(group: GroupId, setting: Setting) {
   var choice = choice_for(setting.overrides.get(group))
   var typed: Text = if setting.overrides.get(group) is some(:text(text)) { text } else { "" }
+  var is_multiline = typing.has_line_break(@typed)
 
   live in_use = setting.texts()
   live meant = typing.meant(@typed, @in_use)
@@ -39,6 +40,7 @@ pub view ValueForm(group: GroupId, setting: Setting) {
   fn enter(text: Str) {
     @typed = text
     @choice = :text
+    if typing.has_line_break(text) { @is_multiline = true }
   }
 
   fn save() {
@@ -62,16 +64,20 @@ pub view ValueForm(group: GroupId, setting: Setting) {
         />
       </Option>
       <Option label="Set a value" choice={:text} chosen={edit @choice}>
-        <combobox.Combobox
-          aria-label="New value"
-          autofocus
-          text={@typed}
-          options={@suggestions}
-          on.input={enter(value)}
-          on.pick={enter(value)}
-        >
-          view row(text) { <Chip setting={setting.name} value={:text(text)}/> }
-        </combobox.Combobox>
+        if @is_multiline {
+          <textarea aria-label="New value" autofocus value={@typed} on.input={enter(value)}></textarea>
+        } else {
+          <combobox.Combobox
+            aria-label="New value"
+            autofocus
+            text={@typed}
+            options={@suggestions}
+            on.input={enter(value)}
+            on.pick={enter(value)}
+          >
+            view row(text) { <Chip setting={setting.name} value={:text(text)}/> }
+          </combobox.Combobox>
+        }
       </Option>
       <Option label="Set to empty" choice={:empty} chosen={edit @choice}>
         <Chip setting={setting.name} value={:empty}/>

@@ -5,3 +5,6 @@ import unicode
 pub fn meant(typed: Str, offered: [Text]) -> Text {
   if offered.has(typed) { typed } else { unicode.trim(typed) }
 }
+
+// Such a text needs a <textarea>, since an <input> would run its lines together.
+pub fn has_line_break(text: Str) -> Bool { text.has('\n') or text.has('\r') }
