@@ -1,5 +1,6 @@
-import test_tabs { open_tab }
-import ./steps { group_names, row, totals }
+import test_tabs { css, open_tab }
+import ./rules/org { Org }
+import ./steps { group_names, open_with, row, totals }
 
 with test_tabs
 
@@ -19,4 +20,15 @@ test "a row tells its own values from those that it inherits" {
     "Screen lock: 15 min (set here)",
     "Login banner: Staff only (inherited)",
   ]
+}
+
+test "a name or a value keeps to its own row, whatever its text" {
+  set_time_limit(120s)
+  text = each("one\ntwo\nthree", "many words ").repeat(20)
+  var org = Org(Tree(1, text))
+  org.add_setting(text, text)
+  tab = open_with(org)
+  row_height = tab.bounding_box(css("[role=treeitem]")).height
+  boxes = tab.bounding_boxes(css(".sheet .clipped, .sheet .value"))
+  expect boxes.size == 3 and boxes.all(box => box.height <= row_height)
 }
