@@ -19,6 +19,7 @@
 
 /* A long value wraps, unless the box around it sets --value-wrap. */
 .value > span {
+  min-height: 1lh;
   overflow: hidden;
   overflow-wrap: anywhere;
   text-overflow: ellipsis;

@@ -51,7 +51,7 @@
 .clipped { overflow: hidden; text-overflow: ellipsis; white-space: nowrap; }
 
 .cell {
-  --value-wrap: pre;
+  --value-wrap: nowrap;
   display: flex;
   flex: none;
   align-items: center;
