@@ -121,3 +121,15 @@ test "whenever Undo tidy is offered, it brings back just what was there before t
   tab.click("Undo tidy")
   expect tab.texts(css("[role=treeitem]")) == untidy
 }
+
+test "a step says which of two teams with one name it's about" {
+  tab = open_tab("/")
+  select(tab, "Support")
+  tab.click("Rename")
+  tab.type("Name", "Sales")
+  tab.click("Save")
+  tab.click("Tidy")
+  tab.click("Apply tidy")
+  expect tab.texts(css(".report li"))[6]
+    == "Removed eu.proxy from Lisbon › Sales, which inherits it from Europe."
+}
