@@ -1,5 +1,7 @@
 import test_tabs { BrowserTab, css, open_tab }
-import ./steps { row, select, set_value, totals, values }
+import ./rules/org { Org }
+import ./rules/tree { Tree }
+import ./steps { open_with, row, select, set_value, totals, values }
 
 with test_tabs
 
@@ -132,4 +134,20 @@ test "a step says which of two teams with one name it's about" {
   tab.click("Apply tidy")
   expect tab.texts(css(".report li"))[6]
     == "Removed eu.proxy from Lisbon › Sales, which inherits it from Europe."
+}
+
+test "steps about different groups read differently, however far up their names repeat" {
+  var org = Org(Tree(1, "East"))
+  org.add_setting("Proxy", "auto")
+  for id in 1..16 {
+    if id > 1 {
+      org.add_group(id, id / 2, if id % 2 == 0 { "West" } else { "East" })
+    }
+
+    org.set("Proxy", id, :text("auto"))
+  }
+
+  tab = open_with(org)
+  tab.click("Tidy")
+  expect Set.of(tab.texts(css(".report li"))).size == 15
 }
