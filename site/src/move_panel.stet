@@ -5,7 +5,7 @@ import extra/data_table
 import ./cancel_button { CancelButton }
 import ./chip { Chip }
 import ./mover
-import ./workspace { Plan, name_of, names_of }
+import ./workspace { Plan, name_of, labels_of }
 
 data EffectRow { setting: Text }
 EffectRow is fields.Fields
@@ -103,7 +103,7 @@ view Effects() {
       match field {
         "setting" => {
           {row.setting}
-          <small data-tip={names_of(effect.groups)}>
+          <small data-tip={labels_of(effect.groups)}>
             {effect.groups.size.with_noun("group", "groups")}
           </small>
         }

@@ -4,7 +4,7 @@ import ./cancel_button { CancelButton }
 import ./chip { Chip }
 import ./rules/report { Report, Step }
 import ./tidying
-import ./workspace { name_of, names_of }
+import ./workspace { label_of, labels_of }
 
 pub view TidyPreview() {
   live before = workspace.org.override_count()
@@ -95,7 +95,7 @@ view ReportCard(report: Report, is_included: Bool = true, children: view()) {
           <li class="caveat">
             <Icon name={icons.info}/>
             <span>
-              "Above the bottom level, the value changes at {names_of(report.changed_groups)}."
+              "Above the bottom level, the value changes at {labels_of(report.changed_groups)}."
             </span>
           </li>
         }
@@ -113,7 +113,7 @@ view StepLine(setting: Str, step: Step) {
       <span>
         <b>"{@verb} "</b>
         <Chip setting={setting} value={value}/>
-        " to {name_of(to)} from {names_of(from)}."
+        " to {label_of(to)} from {labels_of(from)}."
       </span>
     </li>
     :added(value, group) => <li>
@@ -121,15 +121,15 @@ view StepLine(setting: Str, step: Step) {
       <span>
         <b>"{@verb} "</b>
         <Chip setting={setting} value={value}/>
-        " at {name_of(group)}, so that it keeps its value."
+        " at {label_of(group)}, so that it keeps its value."
       </span>
     </li>
     :removed_repeat(value, group, source) => <li class="removal">
       <Icon name={icons.minus}/>
       <span>
-        <b>"{@verb} "</b><Chip setting={setting} value={value}/>" from {name_of(group)}, "
+        <b>"{@verb} "</b><Chip setting={setting} value={value}/>" from {label_of(group)}, "
         if source is some(id) {
-          "which inherits it from {name_of(id)}."
+          "which inherits it from {label_of(id)}."
         } else {
           "since it's the default."
         }
@@ -140,7 +140,7 @@ view StepLine(setting: Str, step: Step) {
       <span>
         <b>"{@verb} "</b>
         <Chip setting={setting} value={value}/>
-        " from {name_of(group)}, where no bottom-level group needs it."
+        " from {label_of(group)}, where no bottom-level group needs it."
       </span>
     </li>
   }

@@ -48,6 +48,8 @@ pub live selected = if @chosen_group is some(id) and @org.tree.has(id) { id } el
 // The setting whose inheritance is shown level by level. It's none only if there are no settings.
 pub live traced = @org.setting(@chosen_setting) else @org.settings.first()
 
+live labels = @org.tree.labels()
+
 pub live is_save_unreadable = @saved.is_unreadable
 
 pub fn select(id: GroupId) { @chosen_group = id }
@@ -56,9 +58,11 @@ pub fn trace_setting(name: Str) { @chosen_setting = name }
 
 pub fn name_of(id: GroupId) -> Text { @org.tree.name(id) }
 
-// Joins names as in "Finance, Legal and Robotics".
-pub fn names_of(ids: [GroupId]) -> Text {
-  var names = ids.map(id => name_of(id))
+pub fn label_of(id: GroupId) -> Text { @labels[id] }
+
+// Joins labels as in "Finance, Legal and Robotics".
+pub fn labels_of(ids: [GroupId]) -> Text {
+  var names = ids.map(id => label_of(id))
   last = names.pop() else return ""
   if names.is_empty() { last } else { "{names.join(", ")} and {last}" }
 }

@@ -94,6 +94,23 @@ pub fn Tree.top_down(self) -> List<GroupId> {
   @groups.keys().sorted_by(id => @depth(id))
 }
 
+// What to call each group away from the outline. A name that's shared comes after its parent's
+// label, as in "Lisbon › Sales".
+pub fn Tree.labels(self) -> Map<GroupId, Text> {
+  namesakes = @groups.keys().group_by(id => Text(@name(id)))
+  var labels = Map<GroupId, Text>()
+  for id in @top_down() {
+    name = @name(id)
+    labels[id] = if namesakes[name].size > 1 and @parent(id) is some(parent) {
+      "{labels[parent]} › {name}"
+    } else {
+      name
+    }
+  }
+
+  labels
+}
+
 pub fn Tree.unused_id(self) -> GroupId {
   claim not @has(result)
 
