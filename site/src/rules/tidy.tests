@@ -66,3 +66,11 @@ test "tidying twice does no more than tidying once" (seeds: List<Seed>) {
   once = tidied(Org(tree, [setting]))
   expect tidied(once) == once
 }
+
+// The page plans a tidy whenever it loads or changes, for the count on the Tidy button.
+test "100,000 shops that each have their own code are tidied within the time limit" {
+  tree = tree_of(List.filled(100_000, 0))
+  var setting = setting_of([])
+  for id in 1..=100_000 { setting.set(id, :text("code {id}")) }
+  expect tidied_setting(tree, setting) == setting
+}
