@@ -68,9 +68,10 @@ test "tidying twice does no more than tidying once" (seeds: List<Seed>) {
 }
 
 // The page plans a tidy whenever it loads or changes, for the count on the Tidy button.
-test "100,000 shops that each have their own code are tidied within the time limit" {
-  tree = tree_of(List.filled(100_000, 0))
-  var setting = setting_of([])
-  for id in 1..=100_000 { setting.set(id, :text("code {id}")) }
-  expect tidied_setting(tree, setting) == setting
+test "100,000 groups are tidied within the time limit, however wide and varied they are" {
+  (width, variety) = (each(10, 300, 100_000), each(3, 100_000))
+  tree = tree_of(List.filled_by(100_000, at => at / width))
+  var setting = setting_of([(0, "needed by nobody")])
+  for id in 1..=100_000 { setting.set(id, :text("code {id % variety}")) }
+  expect tidied_setting(tree, setting).overrides.size < setting.overrides.size
 }
