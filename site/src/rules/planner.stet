@@ -19,6 +19,14 @@ fn Cost.plus(self, other: Cost) -> Cost {
   }
 }
 
+fn Cost.minus(self, other: Cost) -> Cost {
+  Cost {
+    overrides: @overrides - other.overrides,
+    rewrites: @rewrites - other.rewrites,
+    changed_values: @changed_values - other.changed_values,
+  }
+}
+
 // The least that a branch can cost, for each thing that its first group could do.
 type Options {
   best_override: Value,
@@ -44,15 +52,19 @@ fn cost_of_writing(own: Value?, wanted: Value?) -> Cost {
 }
 
 fn options_for(value: Value, own: Value?, children: [Options]) -> Options {
-  var holding = Map<Value, Cost>()
-  for candidate in Set.of([value] + children.flat_map(child => child.inheriting.keys())) {
-    var cost = Cost { changed_values: Int(candidate != value) }
-    for child in children { cost = cost.plus(child.cost_under(candidate)) }
-    holding[candidate] = cost
-  }
-
-  var holding_other = Cost { changed_values: 1 }
+  changing = Cost { changed_values: 1 }
+  var holding_other = changing
   for child in children { holding_other = holding_other.plus(child.cost_under_other()) }
+
+  // A child only adjusts the cost of the values that it uses, so a wide branch is quick.
+  var holding = Map<Value, Cost>()
+  holding[value] = holding_other.minus(changing)
+  for child in children {
+    for used, _ in child.inheriting {
+      edit cost = holding.get_or_insert(used, holding_other)
+      cost = cost.plus(child.cost_under(used)).minus(child.cost_under_other())
+    }
+  }
 
   overrides = holding.map((held, cost) => (held, cost.plus(cost_of_writing(own, held))))
   (best_override, overriding) =
