@@ -55,3 +55,9 @@ test "leaving the tab and coming back loses no work, even work that couldn't be 
   tab.show()
   expect row(tab, "Support")[1] == "Language: Scottish Gaelic (set here)" and tab.is_enabled("Undo")
 }
+
+test "a change is saved in the one area that outlasts a crash" {
+  tab = open_tab("/")
+  set_value(tab, "Support", "Language", "Spanish")
+  expect (tab.stored(:unsent, "organization") else "").contains("Spanish")
+}
