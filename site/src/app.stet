@@ -17,7 +17,8 @@ import ./value_form { ValueForm }
 import ./workspace
 
 // Only these can change the organization. So selecting, previewing, dragging and Escape can't.
-// Each one that asks first belongs to an Activity, which ends if the organization changes meanwhile.
+// Each one that asks first belongs to an Activity, which ends if the organization changes
+// meanwhile.
 claim never uses workspace.save except [
   tidy_panel.ApplyButton,
   move_panel.MoveButton,

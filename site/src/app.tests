@@ -32,7 +32,7 @@ fn large_org() -> Org {
 test "a large organization scrolls under a drag, and can be tidied" {
   set_time_limit(120s)
   tab = open_tab("/")
-  tab.store(:local, "organization", org_file.encode(large_org()))
+  tab.store(:unsent, "organization", org_file.encode(large_org()))
   expect totals(tab).starts_with("1,000 groups")
   tab.point_at(name_cell("Group 11"), 10.0, 8.0)
   tab.pointer_down()

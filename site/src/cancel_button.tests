@@ -27,13 +27,13 @@ test "Cancel and Escape leave the outline, what's saved and the history as they 
   set_time_limit(120s)
   tab = open_tab("/")
   set_value(tab, "Support", "Language", "Spanish")
-  (rows, saved) = (tab.texts(css("[role=treeitem]")), tab.stored(:local, "organization"))
+  (rows, saved) = (tab.texts(css("[role=treeitem]")), tab.stored(:unsent, "organization"))
   begin(tab, each(Pending.tidy, :carrying_move, :new_value))
-  expect tab.is_visible("Cancel") and tab.stored(:local, "organization") == saved
+  expect tab.is_visible("Cancel") and tab.stored(:unsent, "organization") == saved
 
   if each(true, false) { tab.click("Cancel") } else { tab.press("escape") }
   expect not tab.is_visible("Cancel")
-  expect tab.texts(css("[role=treeitem]")) == rows and tab.stored(:local, "organization") == saved
+  expect tab.texts(css("[role=treeitem]")) == rows and tab.stored(:unsent, "organization") == saved
   tab.click("Undo")
   expect totals(tab) == "22 groups · 35 overrides" and tab.is_disabled("Undo")
 }

@@ -1,17 +1,16 @@
 // What the page tests share. Most start from the sample, in rules/sample.json.
-import test_tabs { BrowserTab, css, open_blank_tab }
+import test_tabs { BrowserTab, css, open_tab }
 import ./rules/org { Org }
 import ./rules/org_file
 
 pub fn open_with(org: Org) -> BrowserTab {
-  tab = open_blank_tab()
-  tab.store(:local, "organization", org_file.encode(org))
-  tab.visit("/")
+  tab = open_tab("/")
+  tab.store(:unsent, "organization", org_file.encode(org))
   tab
 }
 
 pub fn saved_org(tab: BrowserTab) -> Org {
-  org_file.decode(tab.stored(:local, "organization") else panic("nothing has been saved"))
+  org_file.decode(tab.stored(:unsent, "organization") else panic("nothing has been saved"))
 }
 
 pub fn name_cell(group: Str) -> Text { css(".group-name .clipped", text: group) }

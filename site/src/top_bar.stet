@@ -44,7 +44,7 @@ pub view TopBar() {
     </button>
     if workspace.is_save_unreadable {
       <p class="alert warning" role="alert">
-        "What this browser had saved couldn't be read, so this is the sample."
+        "What this browser had saved couldn't be read, so this is the sample or an older save."
       </p>
     }
   </header>

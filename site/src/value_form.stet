@@ -65,7 +65,12 @@ pub view ValueForm(group: GroupId, setting: Setting) {
       </Option>
       <Option label="Set a value" choice={:text} chosen={edit @choice}>
         if @is_multiline {
-          <textarea aria-label="New value" autofocus value={@typed} on.input={enter(value)}></textarea>
+          <textarea
+            aria-label="New value"
+            autofocus
+            value={@typed}
+            on.input={enter(value)}
+          ></textarea>
         } else {
           <combobox.Combobox
             aria-label="New value"

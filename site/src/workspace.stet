@@ -22,10 +22,17 @@ pub data Plan { group: GroupId, parent: GroupId? = none, carries: Bool = false }
 // Any change to the organization ends the activity, so one never refers to a group that has gone.
 pub type Activity = browsing | filling_in(Form) | tidying | tidied | moving(Plan)
 
+const storage_key = "organization"
+
+// Earlier versions saved in :local, which a crash can set back. That's used until the first save.
+var old_text = Storage.get(:local, storage_key)
+live old_save: OrgFile? = org_file.read_saved(try @old_text)
+
 live saved = storage.slot(
-  "organization",
-  OrgFile.of(sample.northwind()),
+  storage_key,
+  @old_save else OrgFile.of(sample.northwind()),
   from_text: org_file.read_saved,
+  area: :unsent,
   on.outside_change: follow_other_tab(),
 )
 
@@ -50,7 +57,8 @@ pub live traced = @org.setting(@chosen_setting) else @org.settings.first()
 
 live labels = @org.tree.labels()
 
-pub live is_save_unreadable = @saved.is_unreadable
+pub live is_save_unreadable =
+  @saved.is_unreadable or (@saved.found is none and @old_text is not none and @old_save is none)
 
 pub fn select(id: GroupId) { @chosen_group = id }
 

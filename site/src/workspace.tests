@@ -1,4 +1,4 @@
-import test_tabs { open_tab, role }
+import test_tabs { TabStorageArea, open_blank_tab, open_tab, role }
 import ./steps { row, set_value, totals }
 
 with test_tabs
@@ -27,7 +27,7 @@ test "another tab's change closes the form here, and can't be undone from here" 
 
 test "a damaged save is reported, and the sample is shown" {
   tab = open_tab("/")
-  tab.store(:local, "organization", `{"defaults": {}, "groups": []}`)
+  tab.store(each(TabStorageArea.unsent, :local), "organization", `{"defaults": {}, "groups": []}`)
   tab.reload()
   expect tab.has_text(role(:alert), "couldn't be read")
   expect totals(tab) == "22 groups · 35 overrides"
@@ -36,9 +36,9 @@ test "a damaged save is reported, and the sample is shown" {
 test "a tab that slept through another's change catches up, and doesn't tidy it away" {
   tab = open_tab("/")
   set_value(tab, "Support", "Language", "Spanish")
-  newer = (tab.stored(:local, "organization") else "").replace("Spanish", "Welsh")
+  newer = (tab.stored(:unsent, "organization") else "").replace("Spanish", "Welsh")
   tab.hide()
-  tab.store(:local, "organization", newer, is_heard: false)
+  tab.store(:unsent, "organization", newer, is_heard: false)
   tab.show()
   tab.click("Tidy")
   tab.click("Apply tidy")
@@ -60,4 +60,19 @@ test "a change is saved in the one area that outlasts a crash" {
   tab = open_tab("/")
   set_value(tab, "Support", "Language", "Spanish")
   expect (tab.stored(:unsent, "organization") else "").contains("Spanish")
+}
+
+test "an earlier version's save is opened until a new one has taken its place" {
+  tab = open_blank_tab()
+  tab.store(
+    :local,
+    "organization",
+    `{"defaults": {"A": "a"}, "groups": [{"id": 1, "name": "Top"}]}`,
+  )
+  tab.visit("/")
+  is_full = each(true, false)
+  tab.set_storage_full(is_full)
+  set_value(tab, "Top", "A", "b")
+  tab.reload()
+  expect row(tab, "Top") == [if is_full { "A: a (inherited)" } else { "A: b (set here)" }]
 }
