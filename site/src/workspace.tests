@@ -76,3 +76,30 @@ test "an earlier version's save is opened until a new one has taken its place" {
   tab.reload()
   expect row(tab, "Top") == [if is_full { "A: a (inherited)" } else { "A: b (set here)" }]
 }
+
+test "work that couldn't be saved isn't left without a question" {
+  tab = open_tab("/")
+  tab.set_storage_full(true)
+  set_value(tab, "Support", "Language", "Spanish")
+  tab.reload()
+  expect tab.browser_messages() == ["Leave site?"]
+}
+
+test "a tab whose save once failed doesn't erase what another has saved since" {
+  (first, second) = (open_tab("/"), open_tab("/"))
+  first.set_storage_full(true)
+  set_value(first, "Support", "Language", "Spanish")
+  first.set_storage_full(false)
+  set_value(second, "Support", "Proxy", "us.proxy")
+  set_value(first, "Support", "Language", "Welsh")
+  second.reload()
+  expect row(second, "Support")[2] == "Proxy: us.proxy (set here)"
+  expect row(first, "Support")[1] == "Language: Welsh (set here)"
+}
+
+test "the open organization stays if the saved one is cleared or damaged" {
+  tab = open_tab("/")
+  set_value(tab, "Support", "Language", "Spanish")
+  tab.store(:unsent, "organization", each(none, some("junk")))
+  expect row(tab, "Support")[1] == "Language: Spanish (set here)"
+}
