@@ -1,5 +1,7 @@
-import test_tabs { TabStorageArea, open_blank_tab, open_tab, role }
-import ./steps { row, set_value, totals }
+import random
+import test_tabs { BrowserTab, TabStorageArea, css, open_blank_tab, open_tab, role }
+import ./rules/tree { Tree }
+import ./steps { group_names, open_with, row, set_value, totals }
 
 with test_tabs
 
@@ -102,4 +104,65 @@ test "the open organization stays if the saved one is cleared or damaged" {
   set_value(tab, "Support", "Language", "Spanish")
   tab.store(:unsent, "organization", each(none, some("junk")))
   expect row(tab, "Support")[1] == "Language: Spanish (set here)"
+}
+
+type Event = edit_saved | edit_unsaved | unheard_save | damage | reload
+
+fn add_group(tab: BrowserTab, name: Str) {
+  tab.click("Add group")
+  tab.type("Name", name)
+  tab.press("enter")
+}
+
+fn stored_file(tab: BrowserTab) -> OrgFile? {
+  org_file.read_saved(try tab.stored(:unsent, "organization"))
+}
+
+fn stored_names(tab: BrowserTab) -> List<Text> {
+  (stored_file(tab)?.groups else []).map(entry => Text(entry.name))
+}
+
+fn warns(tab: BrowserTab) -> Bool { tab.has_text(css("header"), "isn't saved") }
+
+test "whatever two tabs go through, each group is saved or is in a tab that says it isn't" {
+  set_time_limit(120s)
+  var dice = random.new(each(0..6))
+  tabs = [open_with(Org(Tree(0, "Top"))), open_tab("/")]
+  var made = List<Text>()
+  for number in 100..116 {
+    (tab, name) = (tabs[dice.below(2)], "{number}")
+    match Event.all[dice.below(Event.all.size)] {
+      :edit_saved => {
+        add_group(tab, name)
+        made.push(name)
+        expect warns(tab) != stored_names(tab).has(name)
+      }
+      :edit_unsaved => {
+        tab.set_storage_full(true)
+        add_group(tab, name)
+        tab.set_storage_full(false)
+        made.push(name)
+      }
+      :unheard_save => {
+        var file = stored_file(tab) else continue
+        file.groups.push(org_file.Entry { id: number, parent: file.groups[0].id, name })
+        tab.store(:unsent, "organization", org_file.encode(file.org()), is_heard: false)
+        made.push(name)
+      }
+      :damage => {
+        made.retain(group => tabs.any(open => group_names(open).has(group)))
+        tab.store(:unsent, "organization", if number % 2 == 0 { none } else { "junk" })
+      }
+      :reload => {
+        (warned, asked) = (warns(tab), tab.browser_messages().size)
+        given_up = group_names(tab).filter(group => warned and not stored_names(tab).has(group))
+        made.retain(group => not given_up.has(group))
+        tab.reload()
+        expect tab.browser_messages().size == asked + Int(warned)
+      }
+    }
+
+    kept = stored_names(tab) + tabs.filter(warns).flat_map(group_names)
+    expect made.filter(group => not kept.has(group)) == []
+  }
 }
