@@ -1,4 +1,5 @@
 // The organization that's open, with its history, and what the administrator is doing to it.
+import router
 import storage
 import extra/undo as undoing
 import ./rules/hues { Hues }
@@ -22,6 +23,13 @@ pub data Plan { group: GroupId, parent: GroupId? = none, carries: Bool = false }
 // Any change to the organization ends the activity, so one never refers to a group that has gone.
 pub type Activity = browsing | filling_in(Form) | tidying | tidied | moving(Plan)
 
+// Why the open organization isn't the saved one.
+pub table Problem | advice: Str {
+  refused         | "The browser's storage is full or turned off. Export it to keep it."
+  erased          | "The saved copy was cleared or damaged. Export it, or make a change to save it again."
+  behind          | "That would erase another tab's changes. Export it to keep it, and reload to see those."
+}
+
 const storage_key = "organization"
 
 // Earlier versions saved in :local, which a crash can set back. That's used until the first save.
@@ -33,8 +41,13 @@ live saved = storage.slot(
   @old_save else OrgFile.of(sample.northwind()),
   from_text: org_file.read_saved,
   area: :unsent,
+  shows_notice: false,
   on.outside_change: follow_other_tab(),
 )
+
+// The last save that this tab made or opened.
+var last_seen = @saved.found
+pub var problem: Problem? = none
 
 pub var org = saved_org()
 pub var hues = Hues(@org)
@@ -130,14 +143,37 @@ fn note_change() {
   @hues.extend(@org)
 }
 
-// A claim can't name the slot's own function.
-fn store(file: OrgFile) { @saved.set(file) }
+fn store(file: OrgFile) {
+  if newest_save() is some(newest) and newest != @last_seen {
+    @problem = :behind
+    return
+  }
+
+  @saved.set(file)
+  @problem = if @saved.has_failed { :refused } else { none }
+  if @problem is none { @last_seen = file }
+}
+
+// The slot can't tell this, since it ignores other tabs once a save has failed.
+fn newest_save() -> OrgFile? { org_file.read_saved(try Storage.get(:unsent, storage_key)) }
+
+task notice_erased_save {
+  run while @last_seen is not none and (@saved.found is none or @saved.is_unreadable)
+
+  @problem = :erased
+}
+
+task guard_unsaved_work {
+  run while @problem is not none
+
+  await router.ask_before_leaving("Your work in this tab isn't saved. Leave anyway?")
+}
 
 fn saved_org() -> Org {
   @saved.value.org() catch _ { panic("`read_saved` accepted it") }
 }
 
-// A frozen tab doesn't hear of other tabs' saves, and its next change would erase them.
+// A frozen tab doesn't hear of other tabs' saves.
 task catch_up {
   loop {
     await Window.wait_for(["visibilitychange"])
@@ -145,9 +181,13 @@ task catch_up {
   }
 }
 
-// The history goes, or Undo would erase the other tab's work.
 fn follow_other_tab() {
+  // In both of these cases, this tab may have the only copy of its work.
+  if @problem is not none or @saved.found is none { return }
+  @last_seen = @saved.found
   @org = saved_org()
+
+  // The history goes, or Undo would erase the other tab's work.
   @history.clear()
   note_change()
 }

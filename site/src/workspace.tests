@@ -94,6 +94,8 @@ test "a tab whose save once failed doesn't erase what another has saved since" {
   first.set_storage_full(false)
   set_value(second, "Support", "Proxy", "us.proxy")
   set_value(first, "Support", "Language", "Welsh")
+  first.hide()
+  first.show()
   second.reload()
   expect row(second, "Support")[2] == "Proxy: us.proxy (set here)"
   expect row(first, "Support")[1] == "Language: Welsh (set here)"
@@ -103,7 +105,20 @@ test "the open organization stays if the saved one is cleared or damaged" {
   tab = open_tab("/")
   set_value(tab, "Support", "Language", "Spanish")
   tab.store(:unsent, "organization", each(none, some("junk")))
-  expect row(tab, "Support")[1] == "Language: Spanish (set here)"
+  expect row(tab, "Support")[1] == "Language: Spanish (set here)" and warns(tab)
+}
+
+test "the warning goes once a later change has been saved" {
+  (first, second) = (open_tab("/"), open_tab("/"))
+  first.set_storage_full(true)
+  set_value(first, "Support", "Language", "Spanish")
+  expect warns(first)
+  first.set_storage_full(false)
+  set_value(first, "Support", "Proxy", "us.proxy")
+  set_value(second, "Support", "Screen lock", "1 min")
+  expect not warns(first) and totals(first) == "22 groups · 38 overrides"
+  first.reload()
+  expect first.browser_messages() == []
 }
 
 type Event = edit_saved | edit_unsaved | unheard_save | damage | reload
