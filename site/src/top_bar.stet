@@ -1,5 +1,6 @@
 import icons { Icon }
 import ./file_menu { FileMenu }
+import ./saving
 import ./tidying
 import ./workspace
 
@@ -42,9 +43,9 @@ pub view TopBar() {
       "Tidy"
       if tidying.spare_count > 0 { <span class="spare">"−{tidying.spare_count}"</span> }
     </button>
-    if workspace.problem is some(problem) {
+    if saving.problem is some(problem) {
       <p class="alert danger" role="alert">"Your work in this tab isn't saved. {problem.advice}"</p>
-    } else if workspace.is_save_unreadable {
+    } else if saving.is_unreadable {
       <p class="alert warning" role="alert">
         "What this browser had saved couldn't be read, so this is the sample or an older save."
       </p>

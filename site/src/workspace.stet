@@ -1,12 +1,10 @@
 // The organization that's open, with its history, and what the administrator is doing to it.
-import router
-import storage
 import extra/undo as undoing
 import ./rules/hues { Hues }
 import ./rules/org { Org }
 import ./rules/org_file { OrgFile }
-import ./rules/sample
 import ./rules/tree { GroupId, Name }
+import ./saving
 
 pub type Form =
   | value(group: GroupId, setting: Name)
@@ -23,33 +21,7 @@ pub data Plan { group: GroupId, parent: GroupId? = none, carries: Bool = false }
 // Any change to the organization ends the activity, so one never refers to a group that has gone.
 pub type Activity = browsing | filling_in(Form) | tidying | tidied | moving(Plan)
 
-// Why the open organization isn't the saved one.
-pub table Problem | advice: Str {
-  refused         | "The browser's storage is full or turned off. Export it to keep it."
-  erased          | "The saved copy was cleared or damaged. Export it, or make a change to save it again."
-  behind          | "That would erase another tab's changes. Export it to keep it, and reload to see those."
-}
-
-const storage_key = "organization"
-
-// Earlier versions saved in :local, which a crash can set back. That's used until the first save.
-var old_text = Storage.get(:local, storage_key)
-live old_save: OrgFile? = org_file.read_saved(try @old_text)
-
-live saved = storage.slot(
-  storage_key,
-  @old_save else OrgFile.of(sample.northwind()),
-  from_text: org_file.read_saved,
-  area: :unsent,
-  shows_notice: false,
-  on.outside_change: follow_other_tab(),
-)
-
-// The last save that this tab made or opened.
-var last_seen = @saved.found
-pub var problem: Problem? = none
-
-pub var org = saved_org()
+pub var org = saving.saved_org()
 pub var hues = Hues(@org)
 pub var activity = Activity.browsing
 pub var history = undoing.History<Org>.new(max_steps: 200)
@@ -69,9 +41,6 @@ pub live selected = if @chosen_group is some(id) and @org.tree.has(id) { id } el
 pub live traced = @org.setting(@chosen_setting) else @org.settings.first()
 
 live labels = @org.tree.labels()
-
-pub live is_save_unreadable =
-  @saved.is_unreadable or (@saved.found is none and @old_text is not none and @old_save is none)
 
 pub fn select(id: GroupId) { @chosen_group = id }
 
@@ -130,11 +99,11 @@ pub fn redo() {
 }
 
 fn save() {
-  claim before store(file) { identical(@org, old @org) and org_file.records(file, @org) }
-  claim store called
+  claim before saving.store(file) { identical(@org, old @org) and org_file.records(file, @org) }
+  claim saving.store called
 
   note_change()
-  store(OrgFile.of(@org))
+  saving.store(OrgFile.of(@org))
 }
 
 fn note_change() {
@@ -143,51 +112,9 @@ fn note_change() {
   @hues.extend(@org)
 }
 
-fn store(file: OrgFile) {
-  if newest_save() is some(newest) and newest != @last_seen {
-    @problem = :behind
-    return
-  }
-
-  @saved.set(file)
-  @problem = if @saved.has_failed { :refused } else { none }
-  if @problem is none { @last_seen = file }
-}
-
-// The slot can't tell this, since it ignores other tabs once a save has failed.
-fn newest_save() -> OrgFile? { org_file.read_saved(try Storage.get(:unsent, storage_key)) }
-
-task notice_erased_save {
-  run while @last_seen is not none and (@saved.found is none or @saved.is_unreadable)
-
-  @problem = :erased
-}
-
-task guard_unsaved_work {
-  run while @problem is not none
-
-  await router.ask_before_leaving("Your work in this tab isn't saved. Leave anyway?")
-}
-
-fn saved_org() -> Org {
-  @saved.value.org() catch _ { panic("`read_saved` accepted it") }
-}
-
-// A frozen tab doesn't hear of other tabs' saves.
-task catch_up {
-  loop {
-    await Window.wait_for(["visibilitychange"])
-    @saved.read_again()
-  }
-}
-
-fn follow_other_tab() {
-  // In both of these cases, this tab may have the only copy of its work.
-  if @problem is not none or @saved.found is none { return }
-  @last_seen = @saved.found
-  @org = saved_org()
-
-  // The history goes, or Undo would erase the other tab's work.
+// The history goes, or Undo would erase the other tab's work.
+pub fn follow_other_tab() {
+  @org = saving.saved_org()
   @history.clear()
   note_change()
 }
