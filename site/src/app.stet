@@ -10,6 +10,7 @@ import ./keys
 import ./move_panel { MovePanel }
 import ./outline { Outline }
 import ./row_drag { DragLabel }
+import ./saving
 import ./setting_form { SettingForm }
 import ./tidy_panel { TidyPreview, TidyResult }
 import ./top_bar { TopBar }
@@ -27,6 +28,10 @@ claim never uses workspace.save except [
   workspace.undo,
   workspace.redo,
 ]
+
+// Nothing else writes to the browser's storage, so there's no way around that.
+claim never uses saving.store except [workspace.save]
+claim never uses Storage.set except [saving.store]
 
 const narrow_screen = "(max-width: 820px)"
 

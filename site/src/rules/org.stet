@@ -1,6 +1,6 @@
 // An organization is its groups and its settings. It's the whole document that the page edits.
 import ./setting { Filled, Setting, Value }
-import ./tree { GroupId, Name, Tree }
+import ./tree { GroupId, Name, Tree, in_branch }
 
 pub type Org { pub readonly tree: Tree, pub readonly settings: List<Setting> }
   // Previews and files know a setting by its name, so two with one name would be mixed up.
@@ -20,6 +20,12 @@ pub spec fn has_no_strays(tree: Tree, settings: [Setting]) -> Bool {
   }
 }
 
+pub spec fn has_same_definitions(before: [Setting], after: [Setting]) -> Bool {
+  after.size == before.size and every at, setting in before {
+    after[at].name == setting.name and after[at].default == setting.default
+  }
+}
+
 pub fn Org.new(take tree: Tree, take settings: List<Setting> = []) -> Org {
   proved require has_distinct_names(settings) and has_no_strays(tree, settings)
   claim identical(result.tree, tree) and identical(result.settings, settings)
@@ -35,7 +41,7 @@ pub fn Org.setting(self, name: Str) -> read Setting? {
 
 pub fn Org.set(edit self, name: Str, id: GroupId, own: Value?) {
   require @tree.has(id)
-  claim identical(@tree, old @tree) and @settings.size == old @settings.size
+  claim identical(@tree, old @tree) and has_same_definitions(old @settings, @settings)
 
   // Just that one override changes, and to just what was asked for, whether that's empty or none.
   claim every at, setting in old @settings {
@@ -57,6 +63,13 @@ pub fn Org.add_setting(edit self, name: Name, default: Filled) {
 
 pub fn Org.redefine_setting(edit self, old_name: Str, name: Name, default: Filled) {
   require name == old_name or @setting(name) is none
+  claim identical(@tree, old @tree) and @settings.size == old @settings.size
+  claim every at, setting in old @settings {
+    identical(
+      @settings[at],
+      if setting.name == old_name { Setting { ..setting, name, default } } else { setting },
+    )
+  }
 
   at = @settings.find_where(setting => setting.name == old_name) else return
   @settings[at].name = name
@@ -64,6 +77,11 @@ pub fn Org.redefine_setting(edit self, old_name: Str, name: Name, default: Fille
 }
 
 pub fn Org.remove_setting(edit self, name: Str) {
+  claim identical(@tree, old @tree)
+  claim every setting in old @settings {
+    (any kept in @settings { identical(kept, setting) }) == (setting.name != name)
+  }
+
   @settings.retain(setting => setting.name != name)
 }
 
@@ -74,7 +92,11 @@ pub fn Org.add_group(edit self, id: GroupId, parent: GroupId, name: Name) {
 pub fn Org.rename_group(edit self, id: GroupId, name: Name) { @tree.rename(id, name) }
 
 pub fn Org.remove_branch(edit self, branch: GroupId) {
-  claim @settings.size == old @settings.size
+  claim has_same_definitions(old @settings, @settings)
+  claim every id: GroupId {
+    @tree.groups.get(id)
+      == if in_branch(old @tree, id, branch) { none } else { (old @tree).groups.get(id) }
+  }
 
   // The groups that remain keep their overrides.
   claim every at, setting in old @settings {

@@ -23,6 +23,15 @@ pub fn tidied(org: Org, skipped: [Text] = []) -> Org {
   Org(org.tree, settings)
 }
 
+// The preview lists the steps of a full tidy, so those that are still ticked have to be the same.
+pub proof fn skipping_changes_no_other_setting(org: Org, skipped: [Text]) {
+  claim if tidied(org) returns full and tidied(org, skipped) returns partial {
+    every at, setting in org.settings {
+      skipped.has(setting.name) or identical(partial.settings[at], full.settings[at])
+    }
+  }
+}
+
 pub spec fn keeps_bottom_values(tree: Tree, before: Setting, after: Setting) -> Bool {
   after.name == before.name and after.default == before.default and every id, _ in tree.groups {
     if at_bottom(tree, id) { effective(tree, after, id) == effective(tree, before, id) }
