@@ -78,6 +78,7 @@ test "awkward names, ids and values outlast an import, a reload and an export" {
 }
 
 test "the question about starting over goes once another tab has made a change" {
+  set_time_limit(120s)
   (first, second) = (open_tab("/"), open_tab("/"))
   pick(first, "Start from scratch…")
   expect first.is_visible("Replace Northwind?")

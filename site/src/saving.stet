@@ -8,9 +8,9 @@ import ./workspace
 
 // Why the open organization isn't the saved one.
 pub table Problem | advice: Str {
-  refused         | "The browser's storage is full or turned off. Export it to keep it."
-  erased          | "The saved copy was cleared or damaged. Export it, or make a change to save it again."
-  behind          | "That would erase another tab's changes. Export it to keep it, and reload to see those."
+  refused         | "The browser's storage is full or turned off. Export your work to keep it."
+  erased          | "The saved copy was cleared or damaged. Your next change will save it again."
+  behind          | "Saving would erase another tab's changes. Export yours, and then reload."
 }
 
 const storage_key = "organization"

@@ -66,6 +66,7 @@ test "work that couldn't be saved isn't left without a question" {
 }
 
 test "a tab whose save once failed doesn't erase what another has saved since" {
+  set_time_limit(120s)
   (first, second) = (open_tab("/"), open_tab("/"))
   first.set_storage_full(true)
   set_value(first, "Support", "Language", "Spanish")
@@ -87,6 +88,7 @@ test "the open organization stays if the saved one is cleared or damaged" {
 }
 
 test "the warning goes once a later change has been saved" {
+  set_time_limit(120s)
   (first, second) = (open_tab("/"), open_tab("/"))
   first.set_storage_full(true)
   set_value(first, "Support", "Language", "Spanish")

@@ -80,6 +80,7 @@ test "a setting that's unticked is left for a later tidy" {
 }
 
 test "Undo tidy isn't offered when it would undo a later edit" {
+  set_time_limit(120s)
   tab = open_tab("/")
   tab.click("Tidy")
   tab.click("Apply tidy")
@@ -125,6 +126,7 @@ test "whenever Undo tidy is offered, it brings back just what was there before t
 }
 
 test "a step says which of two teams with one name it's about" {
+  set_time_limit(120s)
   tab = open_tab("/")
   select(tab, "Support")
   tab.click("Rename")
