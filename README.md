@@ -15,15 +15,18 @@ It's written in Stet, whose pages are experimental. It has only been tried in Ch
 - **Drag a row onto another** to move it there. The outline and the panel show what would change, and Shift switches between inheriting the new values and carrying the old ones. A drop that changes no value is made at once, and any other waits for you to choose. **Move…** does the same without dragging, and Escape cancels.
 - **Tidy** previews what it would lift, remove and add. Untick any setting to leave it alone, and then apply it.
 - **Make it yours** by adding groups and settings, or by importing JSON from the folder menu, which also exports. Click a column's heading to edit that setting. Ctrl+Z undoes up to 200 changes, until the page is reloaded or another tab makes a change.
+- **Every change is saved at once.** If the storage is full or has been cleared, or if saving would erase another tab's work, the tab keeps its work, says that it isn't saved, and asks before it closes. Two tabs' changes are never merged.
 
 ## Where the brief was silent
 
 These are open to the owner to change.
 
-- **May a tidy lift or remove an empty override?** Here it may, like any other value. A team that was empty stays empty, but may then inherit that from an explicitly empty override above it.
+- **May a tidy lift or remove an empty override?** Here it may, like any other value. A team that was empty stays empty, but may then inherit that from an explicitly empty override above it. So after the sample is tidied, giving Tokyo a login banner gives Kiosks one too. The alternative is to leave every empty override where it is, and save fewer.
 - **What's inherited when nobody sets a value?** Each setting has a default, which can't be empty. So a move always has a value to carry. A default isn't counted as an override, and a tidy never changes one.
-- **May a tidy change an upper group's value?** It has to in order to lift anything, so it names those groups. It may also add an override to the odd one out, if that saves more elsewhere. A bottom-level group is any that has no groups inside it.
-- There's one top group, which can't be moved or deleted. Groups with the same parent are listed by name, and may share one.
+- **May a tidy change an upper group's value?** It has to in order to lift anything, so it names those groups. A team that's added to one later inherits the new value. It may also add an override to the odd one out, if that saves more elsewhere. A bottom-level group is any that has no groups inside it.
+- There's one top group, which can't be moved or deleted. Groups with the same parent are listed by name, and may share one. A tidy's list tells namesakes apart by their parents, as in "Lisbon › Sales", so two with the same parent read alike.
+- Spaces are trimmed from the ends of a text that's typed or edited. An imported text is kept exactly until then, and only an import can bring in a first line break. The forms refuse two settings whose names differ only in case, and an import accepts them.
+- If a save can't be read, the page says so, and the next change sets that text aside in the browser's storage. The page has no way to download it.
 
 ## The rules, and how they're kept
 
@@ -33,19 +36,19 @@ These hold for every organization. The proofs are about calls that return, so th
 
 | Rule | Where the proof stops | In site/src/rules |
 |-|-|-|
-| A tidy never changes a value at a bottom-level group, or a setting that's unticked. | A tidy that did nothing would pass. | tidy.stet |
+| A tidy never changes a value at a bottom-level group, or a setting that's unticked. Unticking one doesn't alter how the others are tidied. | A tidy that did nothing would pass. | tidy.stet |
 | A move keeps every group and its name, and only the moved group gets a new parent. | | tree.stet, moving.stet |
 | A move that carries its values changes no value for any group, keeps every override that was there, and writes only to the moved group. | That it writes no more overrides than it needs is only tested. | moving.stet |
 | A move's preview lists every value that would change, once, with its old and new values, and lists nothing else. | | moving.stet |
 | A group's value comes from the nearest override at or above it, or else from the default. An empty override gives an empty value, and a value is empty only if that nearest override is. | The panel's trail of levels is only tested. | setting.stet |
-| Setting, emptying or inheriting a value changes just that override. Deleting a branch leaves the other groups' overrides alone. | That the forms ask for the right change is only tested. | org.stet |
+| Setting, emptying or inheriting a value changes just that override. Editing a setting changes just its name and default, and deleting one leaves the others alone. Deleting a branch removes just its groups, and the others keep their overrides. | That the forms ask for the right change is only tested, as are adding a group or a setting and renaming a group. | org.stet |
 | A save reads back as the same organization, so empty stays apart from inherited. | The browser's storage and JSON parser, and the page's calls to them, are only tested. | org_file.stet |
 | An export records the whole organization, with empty apart from inherited. Importing strict JSON that records an organization gives just that one. | That an export is still strict JSON once it's indented is only tested, as are the download and the upload. | org_file.stet |
 | Each lift, removal and addition that a tidy lists did happen. The group in "which inherits it from" is the right one, and so is the list of groups whose value changes. | That no step is left out is only tested. So are the reasons "so that it keeps its value" and "no bottom-level group needs it". | report.stet |
 | Each of the outline's cells has the right value and mark, and in a preview no value changes without a mark. | That the outline asks for the right preview is only tested. | grid.stet |
 | No group is ever orphaned or inside itself, no override outlives its group, and no two settings have exactly the same name. | | tree.stet, org.stet |
 
-These are about the page's handlers, and the organization that's open when one runs. They rest on Stet's model of a page, which is experimental. They follow a change until it's handed to the browser's storage, and none says what's drawn.
+These are about the page's handlers, and the organization that's open when one runs. They rest on Stet's model of a page, which is experimental. They follow a change until it's handed to saving.stet, which may fail to save it, and none says what's drawn.
 
 | Rule | Where the proof stops | In site/src |
 |-|-|-|
@@ -53,7 +56,7 @@ These are about the page's handlers, and the organization that's open when one r
 | Finishing a move makes just the move that was planned and previewed. If it carries its values, none changes. | That the plan is what was pointed at and ticked is only tested. | mover.stet |
 | A drop that's made without asking changes no value. | That a harmless drop is made at once is only tested. | row_drag.stet |
 | Starting a preview, adjusting it and pressing Cancel leave the organization as it was, and save nothing. | That Escape cancels is only tested. | workspace.stet, mover.stet, tidying.stet, cancel_button.stet |
-| Nothing is saved except by Apply tidy, Move, a drop, a form, starting over, Undo or Redo. | What those last four do is only tested. | app.stet |
+| Nothing is saved except by Apply tidy, Move, a drop, a form (which includes starting over), Undo or Redo. | What those last three do is only tested. | app.stet |
 
 ### Checked on every call
 
@@ -66,11 +69,13 @@ Besides what the tables name:
 - That a tidy saves anything at all, and that it finds the fewest overrides possible. It's compared with a search of every arrangement, on generated trees of seven groups.
 - That on a tie it rewrites the fewest overrides, and then changes the fewest upper groups. It's compared with a plain model, on trees of up to 30 groups. Nothing says which it picks if those tie too.
 - That another tab's change cancels whatever was about to be done here, and that a tab which slept through one catches up when it's shown. If two tabs save within a few milliseconds, one change can still be lost.
-- All that the page draws, and that its buttons, forms and drags call the right rules. The largest organization tested has 1,000 groups and 12 settings. At that size, applying a tidy took under a second, and scrolling under a drag was choppy.
+- That work is either saved or said not to be, over drawn runs of two tabs with a full, cleared or damaged storage. That a save outlasts a killed browser was tried by hand, and the tests only check that it's in Stet's `:unsent` area.
+- That planning a tidy of 100,000 groups is quick, however many share a parent. Its time also grows with the outline's depth, and listing its steps with the square of their number.
+- All that the page draws, and that its buttons, forms and drags call the right rules. The largest organization that's tested in the page has 1,000 groups and 12 settings. At that size, applying a tidy took under a second, and scrolling under a drag was choppy.
 
 ## The code
 
-site/src/rules has the rules, with no vars or views. In site/src, workspace.stet holds the organization and its history, mover.stet and tidying.stet hold a move or a tidy in progress, and most other files are views, with their styles and tests beside them. `stet prove` writes proofs/found, so that other machines needn't repeat its long searches.
+site/src/rules has the rules, with no vars or views. In site/src, workspace.stet holds the organization and its history, saving.stet keeps it in the browser, mover.stet and tidying.stet hold a move or a tidy in progress, and most other files are views, with their styles and tests beside them. `stet prove` writes proofs/found, so that other machines needn't repeat its long searches.
 
 The page uses Stet's look, tree_view, data_table, panes, code_view, undo, uploads, icons, dialog, menus, toasts, tooltips, shortcuts and combobox. It leaves these parts:
 
