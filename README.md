@@ -12,21 +12,28 @@ It's written in Stet, whose pages are experimental. It has only been tried in Ch
 ## Using it
 
 - **Select a row** to see each of its values and where it came from. A boxed value is set on that row, and a plain one is inherited. Double-click a value, or use its pencil, to set it, empty it or inherit it.
-- **Drag a row onto another** to move it there. The outline and the panel show what would change, and Shift switches between inheriting the new values and carrying the old ones. A drop that changes no value is made at once, and any other waits for you to choose. **Move…** does the same without dragging, and Escape cancels.
-- **Tidy** previews what it would lift, remove and add. Untick any setting to leave it alone, and then apply it.
-- **Make it yours** by adding groups and settings, or by importing JSON from the folder menu, which also exports. Click a column's heading to edit that setting. Ctrl+Z undoes up to 200 changes, until the page is reloaded or another tab makes a change.
+- **Pin a value** with the pin beside its pencil, whether it's set, empty or inherited. No tidy or move changes a pinned value. Your own edits still do, and the pin stays until you unpin it, or delete its group or setting.
+- **Drag a row onto another** to move it there. The outline and the panel show what would change, and Shift switches between inheriting the new values and carrying the old ones. A move that doesn't carry still keeps each pinned value: working downwards, it writes the old value at each pin where it would change. A drop waits for you to choose if it needs such an override or changes a value, and is otherwise made at once. **Move…** does the same without dragging, and Escape cancels.
+- **Tidy** previews what it would lift, remove and add. Untick any setting to leave it alone, and then apply it. A pinned override stays where it is, and a pinned inherited value stays inherited, though perhaps from another level. The preview says how many more overrides would go without the pins. Press a group's name in its list to pin that value as it stands, and the tidy is planned again. Such a pin is saved at once, and outlasts Cancel.
+- **Tidy branch** does the same for just the selected group and everything inside it. Its preview still counts the whole organization's overrides.
+- **Make it yours** by adding groups and settings, or by importing JSON from the folder menu, which also exports. In a file, a group with pins lists their settings, as in `"pinned": ["Proxy"]`. A name that's listed twice counts once, and an unknown one is refused. Click a column's heading to edit that setting. Ctrl+Z undoes up to 200 changes, until the page is reloaded or another tab makes a change.
 - **Every change is saved at once.** If the storage is full or has been cleared, or if saving would erase another tab's work, the tab keeps its work, says that it isn't saved, and asks before it closes. Two tabs' changes are never merged.
+
+## Decided by the owner
+
+- **A tidy may lift or remove an unpinned empty override,** like any other value. A bottom-level group that was empty stays empty, but may then inherit that from an explicitly empty override above it. So after the sample is tidied, giving Tokyo a login banner gives Kiosks one too, unless Kiosks' was pinned first.
+- **Each setting has a default, which can't be empty.** So a move always has a value to carry. A default isn't counted as an override, and a tidy never changes one.
+- **A tidy may replace an upper group's unpinned value.** It has to in order to lift anything, so it says where, and from what to what. A team that's added to one later inherits the new value. It may also add an override to the odd one out, if that saves more elsewhere. A bottom-level group is any that has no groups inside it.
+- **Two limits remain.** If two tabs save within a few milliseconds, one change can be lost. And if a save can't be read, the page says so, and the next change sets that text aside in the browser's storage, but the page has no way to download it.
 
 ## Where the brief was silent
 
 These are open to the owner to change.
 
-- **May a tidy lift or remove an empty override?** Here it may, like any other value. A team that was empty stays empty, but may then inherit that from an explicitly empty override above it. So after the sample is tidied, giving Tokyo a login banner gives Kiosks one too. The alternative is to leave every empty override where it is, and save fewer.
-- **What's inherited when nobody sets a value?** Each setting has a default, which can't be empty. So a move always has a value to carry. A default isn't counted as an override, and a tidy never changes one.
-- **May a tidy change an upper group's value?** It has to in order to lift anything, so it names those groups. A team that's added to one later inherits the new value. It may also add an override to the odd one out, if that saves more elsewhere. A bottom-level group is any that has no groups inside it.
+- The count of what would go without the pins is for the same branch and ticks. A setting with no steps has no tick, so it always counts.
+- Each pin is a step of its own for Undo. As with any Undo, taking one back closes the preview.
 - There's one top group, which can't be moved or deleted. Groups with the same parent are listed by name, and may share one. A tidy's list tells namesakes apart by their parents, as in "Lisbon › Sales", so two with the same parent read alike.
 - Spaces are trimmed from the ends of a text that's typed or edited. An imported text is kept exactly until then, and only an import can bring in a first line break. The forms refuse two settings whose names differ only in case, and an import accepts them.
-- If a save can't be read, the page says so, and the next change sets that text aside in the browser's storage. The page has no way to download it.
 
 ## The rules, and how they're kept
 
@@ -68,7 +75,7 @@ Besides what the tables name:
 
 - That a tidy saves anything at all, and that it finds the fewest overrides possible. It's compared with a search of every arrangement, on generated trees of seven groups.
 - That on a tie it rewrites the fewest overrides, and then changes the fewest upper groups. It's compared with a plain model, on trees of up to 30 groups. Nothing says which it picks if those tie too.
-- That another tab's change cancels whatever was about to be done here, and that a tab which slept through one catches up when it's shown. If two tabs save within a few milliseconds, one change can still be lost.
+- That another tab's change cancels whatever was about to be done here, and that a tab which slept through one catches up when it's shown.
 - That work is either saved or said not to be, over drawn runs of two tabs with a full, cleared or damaged storage. That a save outlasts a killed browser was tried by hand, and the tests only check that it's in Stet's `:unsent` area.
 - That planning a tidy of 100,000 groups is quick, however many share a parent. Its time also grows with the outline's depth, and listing its steps with the square of their number.
 - All that the page draws, and that its buttons, forms and drags call the right rules. The largest organization that's tested in the page has 1,000 groups and 12 settings. At that size, applying a tidy took under a second, and scrolling under a drag was choppy.
