@@ -11,8 +11,8 @@ pub fn tree_of(parents: [GroupId]) -> Tree {
 }
 
 // The default is "d", and "" stands for an empty value.
-pub fn setting_of(overrides: [(GroupId, Str)]) -> Setting {
-  var setting = Setting { name: "Proxy", default: "d" }
+pub fn setting_of(overrides: [(GroupId, Str)], pins: [GroupId] = []) -> Setting {
+  var setting = Setting { name: "Proxy", default: "d", pins: Set.of(pins) }
   for (id, text) in overrides {
     setting.overrides[id] = if text.is_empty() { :empty } else { :text(text) }
   }
@@ -39,24 +39,27 @@ table Choice | text: Str? {
   default    | "d"
 }
 
-pub data Seed { parent: u8, choice: Choice }
+pub data Seed { parent: u8, choice: Choice, is_pinned: Bool }
 
 // Generated seeds lean toward a few numbers. These are spread evenly, so their trees vary more.
 pub fn seeds_from(seed: u64, count: Size) -> List<Seed> {
   var dice = random.new(seed)
+  pins_in_ten = dice.below(4)
   List.filled_by(count, _ => Seed {
     parent: u8(dice.below(256)),
     choice: Choice.all[dice.below(Choice.all.size)],
+    is_pinned: dice.below(10) < pins_in_ten,
   })
 }
 
 // Builds a group for each seed, the first of which is the top.
 pub fn grow(seeds: [Seed]) -> (Tree, Setting) {
-  var parents = List<GroupId>(), overrides = List<(GroupId, Str)>()
+  var parents = List<GroupId>(), overrides = List<(GroupId, Str)>(), pins = List<GroupId>()
   for id, seed in seeds {
     if id > 0 { parents.push(Int(seed.parent) % id) }
     if seed.choice.text is some(text) { overrides.push((id, text)) }
+    if seed.is_pinned { pins.push(id) }
   }
 
-  (tree_of(parents), setting_of(overrides))
+  (tree_of(parents), setting_of(overrides, pins))
 }

@@ -5,7 +5,7 @@ import ./tree { GroupId, Name, Tree, in_branch }
 pub type Org { pub readonly tree: Tree, pub readonly settings: List<Setting> }
   // Previews and files know a setting by its name, so two with one name would be mixed up.
   claim has_distinct_names(@settings)
-  // An override without a group would still be counted, and a new group might get it.
+  // An override or a pin without a group would still be counted, and a new group might get it.
   claim has_no_strays(@tree, @settings)
 
 pub spec fn has_distinct_names(settings: [Setting]) -> Bool {
@@ -16,7 +16,8 @@ pub spec fn has_distinct_names(settings: [Setting]) -> Bool {
 
 pub spec fn has_no_strays(tree: Tree, settings: [Setting]) -> Bool {
   every setting in settings {
-    every id, _ in setting.overrides { tree.has(id) }
+    (every id, _ in setting.overrides { tree.has(id) })
+      and every id in setting.pins { tree.has(id) }
   }
 }
 
@@ -24,6 +25,18 @@ pub spec fn has_same_definitions(before: [Setting], after: [Setting]) -> Bool {
   after.size == before.size and every at, setting in before {
     after[at].name == setting.name and after[at].default == setting.default
   }
+}
+
+// That one pin is as asked for, and all else is as it was.
+pub spec fn only_sets_pin(org: Org, next: Org, name: Str, id: GroupId, is_pinned: Bool) -> Bool {
+  identical(next.tree, org.tree)
+    and has_same_definitions(org.settings, next.settings)
+    and every at, setting in org.settings {
+      identical(next.settings[at].overrides, setting.overrides) and every group: GroupId {
+        next.settings[at].pins.has(group)
+          == if setting.name == name and group == id { is_pinned } else { setting.pins.has(group) }
+      }
+    }
 }
 
 pub fn Org.new(take tree: Tree, take settings: List<Setting> = []) -> Org {
@@ -34,6 +47,8 @@ pub fn Org.new(take tree: Tree, take settings: List<Setting> = []) -> Org {
 }
 
 pub fn Org.override_count(self) -> Int { @settings.sum(setting => setting.overrides.size) }
+
+pub fn Org.pin_count(self) -> Int { @settings.sum(setting => setting.pins.size) }
 
 pub fn Org.setting(self, name: Str) -> read Setting? {
   @settings.first_where(setting => setting.name == name)
@@ -51,8 +66,18 @@ pub fn Org.set(edit self, name: Str, id: GroupId, own: Value?) {
     }
   }
 
+  claim every at, setting in old @settings { identical(@settings[at].pins, setting.pins) }
+
   at = @settings.find_where(setting => setting.name == name) else return
   @settings[at].set(id, own)
+}
+
+pub fn Org.set_pin(edit self, name: Str, id: GroupId, is_pinned: Bool) {
+  require @tree.has(id)
+  claim only_sets_pin(old self, self, name, id, is_pinned)
+
+  at = @settings.find_where(setting => setting.name == name) else return
+  if is_pinned { @settings[at].pins.add(id) } else { @settings[at].pins.swap_remove(id) }
 }
 
 pub fn Org.add_setting(edit self, name: Name, default: Filled) {
@@ -98,11 +123,17 @@ pub fn Org.remove_branch(edit self, branch: GroupId) {
       == if in_branch(old @tree, id, branch) { none } else { (old @tree).groups.get(id) }
   }
 
-  // The groups that remain keep their overrides.
+  // The groups that remain keep their overrides and their pins.
   claim every at, setting in old @settings {
-    every id, _ in @tree.groups { @settings[at].overrides.get(id) == setting.overrides.get(id) }
+    every id, _ in @tree.groups {
+      @settings[at].overrides.get(id) == setting.overrides.get(id)
+        and @settings[at].pins.has(id) == setting.pins.has(id)
+    }
   }
 
   @tree = @tree.without(branch)
-  for edit setting in @settings { setting.overrides.retain((id, _) => @tree.has(id)) }
+  for edit setting in @settings {
+    setting.overrides.retain((id, _) => @tree.has(id))
+    setting.pins.retain(id => @tree.has(id))
+  }
 }

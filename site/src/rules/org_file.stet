@@ -13,7 +13,11 @@ pub data Entry {
   parent: GroupId? = none,
   name: Name,
   overrides: Map<Text, Text> = Map(),
+  // The names of its pinned settings. It's optional, so that a group with no pins leaves it out.
+  pinned: List<Text>? = none,
 }
+
+pub fn Entry.pins(self, name: Str) -> Bool { @pinned is some(names) and names.has(name) }
 
 pub data BadFile { reason: Text }
 
@@ -26,11 +30,16 @@ pub spec fn records(file: OrgFile, org: Org) -> Bool {
       file.defaults.keys()[at] == setting.name
         and file.defaults.get(setting.name) == setting.default
         and records_overrides(file.groups, setting.name, setting.overrides)
+        and records_pins(file.groups, setting.name, setting.pins)
     }
 }
 
 pub spec fn records_overrides(entries: [Entry], name: Str, overrides: Overrides) -> Bool {
   every entry in entries { spells(entry.overrides.get(name), overrides.get(entry.id)) }
+}
+
+pub spec fn records_pins(entries: [Entry], name: Str, pins: Set<GroupId>) -> Bool {
+  every entry in entries { entry.pins(name) == pins.has(entry.id) }
 }
 
 // No two of these are spelled alike, since the text of a value can't be "".
@@ -58,7 +67,10 @@ pub spec fn is_placed(entry: Entry, tree: Tree) -> Bool {
 
 pub spec fn has_defaults(file: OrgFile) -> Bool {
   every entry in file.groups {
-    every name, _ in entry.overrides { file.defaults.has(name) }
+    (every name, _ in entry.overrides { file.defaults.has(name) })
+      and if entry.pinned is some(names) {
+        every name in names { file.defaults.has(name) }
+      }
   }
 }
 
@@ -81,6 +93,13 @@ fn entry_for(org: Org, id: GroupId) -> Entry {
     any setting in org.settings { setting.name == name }
   }
 
+  claim every setting in org.settings { result.pins(setting.name) == setting.pins.has(id) }
+  claim if result.pinned is some(names) {
+    every name in names {
+      any setting in org.settings { setting.name == name }
+    }
+  }
+
   var entry = Entry { id, parent: org.tree.parent(id), name: org.tree.name(id) }
   for setting in org.settings {
     match setting.overrides.get(id) {
@@ -90,6 +109,9 @@ fn entry_for(org: Org, id: GroupId) -> Entry {
     }
   }
 
+  pinned =
+    org.settings.filter_map(setting => if setting.pins.has(id) { Text(setting.name) } else { none })
+  if not pinned.is_empty() { entry.pinned = pinned }
   entry
 }
 
@@ -112,10 +134,21 @@ pub fn OrgFile.org(self) -> Org fails BadFile {
         fail BadFile { reason: "{entry.name} overrides “{name}”, which has no default." }
       }
     }
+
+    if entry.pinned?.first_where(name => not @defaults.has(name)) is some(unknown) {
+      fail BadFile {
+        reason: "{entry.name} pins “{unknown}”, which isn't one of the file's settings.",
+      }
+    }
   }
 
-  settings = @defaults.keys()
-    .map(name => Setting { name, default: @defaults[name], overrides: overrides_of(@groups, name) })
+  settings = @defaults.keys().map(name => Setting {
+    name,
+    default: @defaults[name],
+    overrides: overrides_of(@groups, name),
+    pins: pins_of(@groups, name),
+  })
+
   org = Org(tree, settings)
   prove every written: Org {
     if records(self, written) { org == written }
@@ -140,6 +173,16 @@ fn overrides_of(entries: [Entry], name: Str) -> Overrides {
   }
 
   overrides
+}
+
+fn pins_of(entries: [Entry], name: Str) -> Set<GroupId> {
+  proved require entries.all_distinct(entry => entry.id)
+  claim records_pins(entries, name, result)
+  claim every id in result {
+    any entry in entries { entry.id == id }
+  }
+
+  Set.of(entries.filter_map(entry => if entry.pins(name) { entry.id } else { none }))
 }
 
 fn tree_of(entries: [Entry]) -> Tree {
@@ -299,6 +342,7 @@ proof fn one_org_per_file(file: OrgFile, first: Org, second: Org) {
   prove every at, setting in first.settings {
     every id: GroupId {
       setting.overrides.get(id) == second.settings[at].overrides.get(id)
+        and setting.pins.has(id) == second.settings[at].pins.has(id)
     }
   }
 }

@@ -40,6 +40,26 @@ test "an override that can't be understood is refused, and not dropped" {
     == `"groups[0].overrides.*": is null`
 }
 
+test "a file from before pins has none, and is written as it always was" {
+  org = with_groups(top)
+  expect org.pin_count() == 0
+  expect json.encode(OrgFile.of(org))
+    == `{"defaults":{"Proxy":"auto"},"groups":[{"id":1,"name":"Top","overrides":{}}]}`
+}
+
+test "a setting that's pinned twice counts once" {
+  org = with_groups(`{"id": 1, "name": "Top", "pinned": ["Proxy", "Proxy"]}`)
+  expect org.pin_count() == 1 and org.override_count() == 0
+  expect json.encode(OrgFile.of(org)).contains(`"pinned":["Proxy"]`)
+}
+
+test "a pin that can't be understood is refused, and not dropped" {
+  expect refusal(`{"id": 1, "name": "Top", "pinned": ["Proxy", "proxy"]}`)
+    == "Top pins “proxy”, which isn't one of the file's settings."
+  expect refusal(`{"id": 1, "name": "Top", "pinned": "Proxy"}`).contains("pinned")
+  expect refusal(`{"id": 1, "name": "Top", "pinned": []}`) == "accepted"
+}
+
 test "a setting needs a name and a default" {
   expect decode(`{"defaults": {" ": "a"}, "groups": [` + top + "]}") fails BadFile { .. }
   expect decode(`{"defaults": {"Proxy": ""}, "groups": [` + top + "]}") fails BadFile { .. }
@@ -65,9 +85,11 @@ test "any names, ids and texts are exported and imported as they were" (
   name: Name,
   default: Filled,
   own: Value?,
+  is_pinned: Bool,
 ) {
   var org = Org(Tree(id, name))
   org.add_setting(name, default)
   org.set(name, id, own)
+  org.set_pin(name, id, is_pinned)
   expect decode(encode(org)) == org
 }

@@ -11,7 +11,13 @@ pub type Overrides = Map<GroupId, Value>
 
 // The default applies where no group has an override. So every group has a value that a move can
 // carry, and an empty one always comes from a group that asked for it.
-pub data Setting { key name: Name, default: Filled, overrides: Overrides = Map() }
+pub data Setting {
+  key name: Name,
+  default: Filled,
+  overrides: Overrides = Map(),
+  // The groups whose value no tidy or move may change, whether or not they have an override.
+  pins: Set<GroupId> = Set(),
+}
 
 // The definition of inheritance, in whose terms the other rules are stated.
 pub spec fn effective(tree: Tree, setting: Setting, id: GroupId) -> Value {
