@@ -1,8 +1,9 @@
+import json
 import test_tabs { BrowserTab, css, open_tab }
 import ./rules/org { Org }
 import ./rules/org_file
 import ./rules/tree { Tree }
-import ./steps { group_names, row, set_value, totals }
+import ./steps { group_names, row, set_value, toggle_pin, totals }
 
 with test_tabs
 
@@ -30,6 +31,38 @@ test "what's exported can be imported again, after starting from scratch" {
   tab.click("Replace")
   expect totals(tab) == "22 groups · 36 overrides" and group_names(tab).size == 22
   expect row(tab, "Platform")[2] == "Proxy: empty (set here)"
+}
+
+test "a pin is exported under its setting's new name, and refused under the old one" {
+  set_time_limit(120s)
+  tab = open_tab("/")
+  toggle_pin(tab, "Finance", "Proxy")
+  tab.click("Edit the Proxy setting")
+  tab.type("Name", "Gateway")
+  tab.click("Save")
+  pick(tab, "Export JSON")
+  exported = tab.downloads()[0].text()
+  var file = json.decode<org_file.OrgFile>(exported)
+  expect json.encode(file).contains(
+    `"name":"Finance","overrides":{"Time zone":"CET","Screen lock":"5 min"},"pinned":["Gateway"]`
+  )
+
+  toggle_pin(tab, "Finance", "Gateway")
+  pick(tab, "Import JSON…")
+  for edit entry in file.groups {
+    if entry.name == "Finance" { entry.pinned = ["Proxy"] }
+  }
+
+  drop(tab, "stale.json", json.encode(file))
+  expect tab.is_disabled("Replace")
+    and tab.is_visible(
+      "That file can't be imported. Finance pins “Proxy”, which isn't one of the file's settings."
+    )
+
+  drop(tab, "settings.json", exported)
+  tab.click("Replace")
+  expect totals(tab) == "22 groups · 35 overrides · 1 pin"
+  expect row(tab, "Finance")[2] == "Gateway: eu.proxy (inherited, pinned)"
 }
 
 test "a bad file says what's wrong, and takes the place of a good one" {

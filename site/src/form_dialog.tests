@@ -20,7 +20,7 @@ test "a form that's saved as it opened changes nothing" {
   set_time_limit(120s)
   org = org_with(untidy_texts[each(0..untidy_texts.size)])
   tab = open_with(org)
-  for opener in ["Rename", css(".headings .cell"), css(".values button.icon")] {
+  for opener in ["Rename", css(".headings .cell"), css(".values .change")] {
     tab.click(opener)
     tab.click("Save")
     expect saved_org(tab) == org and tab.is_disabled("Undo")
@@ -32,7 +32,7 @@ test "picking another group's value gives exactly that value" {
   text = untidy_texts[each(0..untidy_texts.size)]
   tab = open_with(org_with(text))
   select(tab, "Team")
-  tab.click(css(".values button.icon"))
+  tab.click(css(".values .change"))
   tab.press_in("New value", "down")
   tab.click(css("[role=option]"))
   tab.click("Save")
@@ -41,7 +41,7 @@ test "picking another group's value gives exactly that value" {
 
 test "adding to a value keeps its line breaks" {
   tab = open_with(org_with("Staff only\nNo photos"))
-  tab.click(css(".values button.icon"))
+  tab.click(css(".values .change"))
   tab.press("!")
   tab.click("Save")
   expect saved_org(tab).settings[0].texts() == ["Staff only\nNo photos!"]
@@ -51,7 +51,7 @@ test "typing a letter and deleting it leaves a value or a default as it was" {
   set_time_limit(120s)
   org = org_with(each("one\ntwo", "\n", "\ttab 😀 "))
   tab = open_with(org)
-  for (opener, field) in [(".values button.icon", "New value"), (".headings .cell", "Default")] {
+  for (opener, field) in [(".values .change", "New value"), (".headings .cell", "Default")] {
     tab.click(css(opener))
     tab.press_in(role(:field, field), "x")
     tab.press("Backspace")

@@ -1,6 +1,9 @@
 .actions { display: flex; flex-wrap: wrap; gap: 0.375rem; margin-top: 0.75rem; }
 .hint { flex: 1; margin: 0; color: var(--muted-foreground); font-size: 0.8125rem; }
 
+.value-actions { display: inline-flex; vertical-align: middle; }
+[aria-pressed="true"] :global(svg) { color: var(--primary-text); fill: currentColor; }
+
 .trail { margin: 0.5rem 0 0; padding: 0; list-style: none; }
 
 /* A line runs down through a dot for each level, and is colored from the level that applies. */

@@ -72,7 +72,7 @@ view Values(id: GroupId) {
     data_table.column("setting", "Setting", sortable: false),
     data_table.column("value", "Value", sortable: false, has_data: false),
     data_table.column("source", "Comes from", sortable: false, has_data: false),
-    data_table.actions_column("Change"),
+    data_table.actions_column("Pin or change"),
   ]
   live rows = workspace.org.settings.map(setting => ValueRow { setting: setting.name })
   live table = data_table.table(@rows, row => row.setting, @columns, is_paged: false)
@@ -102,18 +102,36 @@ view Values(id: GroupId) {
         />
         "source" => <span class.muted={not is_own}>
           {provenance.describe_source(workspace.org.tree, setting, id)}
+          if setting.pins.has(id) { ", pinned" }
         </span>
-        else => <button
-          class="ghost icon small"
-          aria-label="Change {setting.name}"
-          data-tip="Change"
-          on.click={workspace.open_form(:value(id, setting.name))}
-        >
-          <Icon name={icons.pencil}/>
-        </button>
+        else => <span class="value-actions">
+          <PinToggle id={id} setting={setting.name} is_pinned={setting.pins.has(id)}/>
+          <button
+            class="ghost icon small change"
+            aria-label="Change {setting.name}"
+            data-tip="Change"
+            on.click={workspace.open_form(:value(id, setting.name))}
+          >
+            <Icon name={icons.pencil}/>
+          </button>
+        </span>
       }
     }
   </data_table.Table>
+}
+
+view PinToggle(id: GroupId, setting: Str, is_pinned: Bool) {
+  claim never uses workspace.save except [workspace.set_pin]
+
+  <button
+    class="ghost icon small"
+    aria-label="Pin {setting}"
+    aria-pressed={is_pinned}
+    data-tip="A pinned value is kept by every tidy and move"
+    on.click={workspace.set_pin(setting, id, not is_pinned)}
+  >
+    <Icon name={icons.pin}/>
+  </button>
 }
 
 view Trail(id: GroupId, setting: Setting) {

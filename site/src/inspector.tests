@@ -1,5 +1,5 @@
 import test_tabs { css, open_tab }
-import ./steps { select, values }
+import ./steps { row, select, set_value, toggle_pin, totals, values }
 
 with test_tabs
 
@@ -33,4 +33,55 @@ test "a setting is traced from its default down to the group" {
 
   tab.click(css(".cell .value", text: "1 min"))
   expect tab.is_visible("How Kiosks gets its Screen lock")
+}
+
+test "a pin shows in the outline, the details and the totals, and outlasts a reload" {
+  set_time_limit(120s)
+  tab = open_tab("/")
+  for setting in ["Time zone", "Proxy", "Screen lock"] { toggle_pin(tab, "Platform", setting) }
+  expect values(tab)[..4] == [
+    "Time zone Central Austin, pinned",
+    "Language English Default",
+    "Proxy empty Set here, pinned",
+    "Screen lock 15 min Set here, pinned",
+  ]
+
+  tab.reload()
+  expect totals(tab) == "22 groups · 35 overrides · 3 pins"
+  expect tab.count(css(".sheet .pin-mark")) == 3
+  expect row(tab, "Platform")[..4] == [
+    "Time zone: Central (inherited, pinned)",
+    "Language: English (inherited)",
+    "Proxy: empty (set here, pinned)",
+    "Screen lock: 15 min (set here, pinned)",
+  ]
+}
+
+test "the keys pin and unpin, and each can be undone" {
+  tab = open_tab("/")
+  tab.focus("Change Proxy")
+  tab.press("shift+tab")
+  tab.press("enter")
+  expect totals(tab) == "22 groups · 35 overrides · 1 pin"
+  expect tab.attribute("Pin Proxy", "aria-pressed") == "true"
+  tab.press("space")
+  expect totals(tab) == "22 groups · 35 overrides"
+  tab.press("ctrl+z")
+  expect values(tab)[2] == "Proxy hq.proxy Set here, pinned"
+  tab.press("ctrl+z")
+  expect values(tab)[2] == "Proxy hq.proxy Set here" and tab.is_disabled("Undo")
+}
+
+test "an edit to the default, above the pin or at it changes a pinned value, and the pin stays" {
+  set_time_limit(120s)
+  tab = open_tab("/")
+  toggle_pin(tab, "Support", "Language")
+  tab.click("Edit the Language setting")
+  tab.type("Default", "Welsh")
+  tab.click("Save")
+  expect row(tab, "Support")[1] == "Language: Welsh (inherited, pinned)"
+  set_value(tab, "Austin", "Language", "Spanish")
+  expect row(tab, "Support")[1] == "Language: Spanish (inherited, pinned)"
+  set_value(tab, "Support", "Language", "Latin")
+  expect row(tab, "Support")[1] == "Language: Latin (set here, pinned)"
 }

@@ -60,6 +60,9 @@
   padding-inline: 0.25rem;
 }
 
+.pin-mark { display: flex; flex: none; color: var(--primary-text); }
+.pin-mark :global(svg) { width: 0.875rem; height: 0.875rem; fill: currentColor; }
+
 /* In a preview, only the cells that it touches keep their color. */
 .previewing .cell :global(:is(.own, .inherited)) { filter: grayscale(0.85); }
 

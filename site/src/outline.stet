@@ -106,9 +106,16 @@ view Cells(id: GroupId) {
     >
       <span class="sr-only">"{cell.setting}: "</span>
       <Chip setting={cell.setting} value={cell.value} kind={cell.kind}/>
-      <span class="sr-only">"({cell.kind.description})"</span>
+      if cell.is_pinned { <PinMark/> }
+      <span class="sr-only">
+        "({cell.kind.description}" if cell.is_pinned { ", pinned" } ")"
+      </span>
     </span>
   }
+}
+
+view PinMark() {
+  <span class="pin-mark"><Icon name={icons.pin}/></span>
 }
 
 view Legend() {
@@ -116,6 +123,7 @@ view Legend() {
     for kind in preview.marks {
       <span><Chip setting="" value={:text("Value")} kind={kind}/>{kind.description}</span>
     }
+    <span><PinMark/>"pinned"</span>
     <span><Chip setting="" value={:empty}/>"set to nothing, on purpose"</span>
   </footer>
 }

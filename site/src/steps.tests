@@ -39,3 +39,8 @@ pub fn set_value(tab: BrowserTab, group: Str, setting: Str, text: Str) {
   tab.type("New value", text)
   tab.press("enter")
 }
+
+pub fn toggle_pin(tab: BrowserTab, group: Str, setting: Str) {
+  select(tab, group)
+  tab.click("Pin {setting}")
+}

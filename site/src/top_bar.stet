@@ -7,12 +7,16 @@ import ./workspace
 pub view TopBar() {
   live groups = workspace.org.tree.groups.size.with_noun("group", "groups")
   live overrides = workspace.org.override_count().with_noun("override", "overrides")
+  live pins = workspace.org.pin_count()
 
   <header>
     <span class="logo"><Icon name={icons.list_tree}/></span>
     <hgroup>
       <h1>"Inherited Settings Cleaner"</h1>
-      <p class="totals">"{@groups} · {@overrides}"</p>
+      <p class="totals">
+        "{@groups} · {@overrides}"
+        if @pins > 0 { " · {@pins.with_noun("pin", "pins")}" }
+      </p>
     </hgroup>
     <FileMenu/>
     <button

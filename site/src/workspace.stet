@@ -1,7 +1,7 @@
 // The organization that's open, with its history, and what the administrator is doing to it.
 import extra/undo as undoing
 import ./rules/hues { Hues }
-import ./rules/org { Org }
+import ./rules/org { Org, only_sets_pin }
 import ./rules/org_file { OrgFile }
 import ./rules/tree { GroupId, Name }
 import ./saving
@@ -83,6 +83,17 @@ pub fn change_to(next: Org) {
   claim save.calls.size == 1
 
   change(org => org = copy next)
+}
+
+pub fn set_pin(setting: Str, id: GroupId, is_pinned: Bool) {
+  // Pinning changes no value, and writes no override.
+  claim before change_to(next) { only_sets_pin(@org, next, setting, id, is_pinned) }
+  claim change_to.calls.size == 1
+  claim never uses save except [change_to]
+
+  var pinned = copy @org
+  pinned.set_pin(setting, id, is_pinned)
+  change_to(pinned)
 }
 
 pub fn open(replacement: Org) {

@@ -12,7 +12,7 @@ pub table CellKind | description: Str {
   removed          | "would be removed"
 }
 
-pub data Cell { key setting: Name, value: Value, kind: CellKind }
+pub data Cell { key setting: Name, value: Value, kind: CellKind, is_pinned: Bool }
 
 // `next` is what a previewed change would make of `now`, or else is the same as `now`.
 pub fn cells(now: Org, next: Org, id: GroupId) -> List<Cell> {
@@ -31,6 +31,8 @@ pub fn cells(now: Org, next: Org, id: GroupId) -> List<Cell> {
     }
   }
 
+  claim every at, cell in result { cell.is_pinned == now.settings[at].pins.has(id) }
+
   // No value changes without a mark.
   claim every at, cell in result {
     if cell.kind is :inherited | :own {
@@ -48,6 +50,6 @@ pub fn cells(now: Org, next: Org, id: GroupId) -> List<Cell> {
         (value, if before.value(now.tree, id) == value { :inherited } else { :changed })
     }
 
-    Cell { setting: before.name, value: shown, kind }
+    Cell { setting: before.name, value: shown, kind, is_pinned: before.pins.has(id) }
   })
 }
