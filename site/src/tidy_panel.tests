@@ -1,7 +1,7 @@
 import test_tabs { BrowserTab, css, open_tab }
 import ./rules/org { Org }
 import ./rules/tree { Tree }
-import ./steps { open_with, row, select, set_value, totals, values }
+import ./steps { open_with, row, select, set_value, toggle_pin, totals, values }
 
 with test_tabs
 
@@ -152,4 +152,36 @@ test "steps about different groups read differently, however far up their names 
   tab = open_with(org)
   tab.click("Tidy")
   expect Set.of(tab.texts(css(".report li"))).size == 15
+}
+
+fn steps_for(tab: BrowserTab, setting: Str) -> List<Text> {
+  tab.texts(css(".report:has([aria-label='Tidy {setting}']) li"))
+}
+
+test "a pinned inherited value stays inherited, and the same" {
+  tab = open_tab("/")
+  toggle_pin(tab, "Berlin", "Screen lock")
+  expect tab.texts(css(".spare")) == ["−8"]
+  tab.click("Tidy")
+  expect tab.texts(css("h2")) == ["35 → 27 overrides"]
+  expect steps_for(tab, "Screen lock")
+    == ["Remove 15 min from Platform, which inherits it from Northwind."]
+  tab.click("Apply tidy")
+  expect row(tab, "Europe")[3] == "Screen lock: 10 min (set here)"
+  expect row(tab, "Berlin")[3] == "Screen lock: 10 min (inherited, pinned)"
+}
+
+test "a pinned empty override and a pinned repeat both stay where they are" {
+  set_time_limit(120s)
+  tab = open_tab("/")
+  toggle_pin(tab, "Kiosks", "Login banner")
+  toggle_pin(tab, "Platform", "Screen lock")
+  tab.click("Tidy")
+  expect tab.texts(css("h2")) == ["35 → 25 overrides"] and steps_for(tab, "Login banner") == []
+  expect tab.texts(css(".report .number")) == ["8 → 5", "7 → 5", "7 → 6", "8 → 4"]
+  tab.click("Apply tidy")
+  expect row(tab, "Platform")[3] == "Screen lock: 15 min (set here, pinned)"
+  set_value(tab, "Tokyo", "Login banner", "Hello")
+  expect row(tab, "Logistics")[4] == "Login banner: Hello (inherited)"
+  expect row(tab, "Kiosks")[4] == "Login banner: empty (set here, pinned)"
 }

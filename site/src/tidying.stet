@@ -1,7 +1,7 @@
 // The steps of a tidy: preview it, leave some settings out, and apply it.
 import ./rules/org { Org }
 import ./rules/report { Report }
-import ./rules/tidy { keeps_bottom_values, tidied }
+import ./rules/tidy { keeps_bottom_values, respects_pins, tidied }
 import ./workspace
 
 data Applied { outcome: Org, reports: List<Report>, revision: Int }
@@ -40,6 +40,7 @@ pub fn apply() {
       and next.settings.size == now.settings.size
       and every at, setting in now.settings {
         keeps_bottom_values(now.tree, setting, next.settings[at])
+          and respects_pins(now.tree, setting, next.settings[at])
           and next.settings[at].overrides.size <= setting.overrides.size
           and if @skipped.has(setting.name) { identical(next.settings[at], setting) }
       }

@@ -33,7 +33,7 @@ type Options {
   overriding: Cost,
   // The cost of inheriting each value that's in use somewhere in the branch.
   inheriting: Map<Value, Cost>,
-  // All other values cost the same. This is none at the bottom level, which can't accept them.
+  // All other values cost the same. This is none if the group has to keep its value.
   inheriting_other: Cost?,
 }
 
@@ -49,6 +49,17 @@ fn Options.cost_under_other(self) -> Cost { min(@inheriting_other else @overridi
 
 fn cost_of_writing(own: Value?, wanted: Value?) -> Cost {
   Cost { overrides: Int(wanted is not none), rewrites: Int(own != wanted) }
+}
+
+// A group that has to keep its value can only write it, or inherit just that.
+fn options_keeping(value: Value, own: Value?, may_inherit: Bool, children: [Options]) -> Options {
+  var holding = Cost {}
+  for child in children { holding = holding.plus(child.cost_under(value)) }
+
+  var inheriting = Map<Value, Cost>()
+  if may_inherit { inheriting[value] = holding.plus(cost_of_writing(own, none)) }
+  overriding = holding.plus(cost_of_writing(own, value))
+  Options { best_override: value, overriding, inheriting, inheriting_other: none }
 }
 
 fn options_for(value: Value, own: Value?, children: [Options]) -> Options {
@@ -74,18 +85,29 @@ fn options_for(value: Value, own: Value?, children: [Options]) -> Options {
     best_override,
     overriding,
     inheriting: Map.of_pairs(holding.map((held, cost) => (held, cost.plus(removing)))),
-    inheriting_other: if children.is_empty() { none } else { holding_other.plus(removing) },
+    inheriting_other: holding_other.plus(removing),
   }
 }
 
-pub fn best_values(tree: Tree, setting: Setting) -> Map<GroupId, Value> {
+// Only the `free` groups may get another value, and the `held` ones keep their overrides.
+pub fn best_values(
+  tree: Tree,
+  setting: Setting,
+  free: Set<GroupId>,
+  held: Set<GroupId>,
+) -> Map<GroupId, Value> {
   order = tree.top_down()
   children = tree.children()
 
   var options = Map<GroupId, Options>()
   for id in reverse order {
     below = children[id].map(child => options[child])
-    options[id] = options_for(setting.value(tree, id), setting.overrides.get(id), below)
+    (value, own) = (setting.value(tree, id), setting.overrides.get(id))
+    options[id] = if free.has(id) {
+      options_for(value, own, below)
+    } else {
+      options_keeping(value, own, own is none or not held.has(id), below)
+    }
   }
 
   var values = Map<GroupId, Value>()

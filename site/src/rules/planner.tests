@@ -1,4 +1,5 @@
 import ./fixtures { Seed, grow, seeds_from, value_of }
+import ./tidy { free_groups }
 
 // The counts of overrides, of rewritten overrides and of changed values, in order of importance.
 type Score = (Int, Int, Int)
@@ -11,7 +12,8 @@ fn total(scores: [Score]) -> Score {
 
 // What it takes for one group to have the value `held`, under a parent that has `above`.
 fn score(tree: Tree, setting: Setting, id: GroupId, above: Value, held: Value) -> Score {
-  own: Value? = if held == above { none } else { held }
+  stays = setting.pins.has(id) and setting.overrides.has(id)
+  own: Value? = if held == above and not stays { none } else { held }
   (
     Int(own is not none),
     Int(own != setting.overrides.get(id)),
@@ -20,18 +22,26 @@ fn score(tree: Tree, setting: Setting, id: GroupId, above: Value, held: Value) -
 }
 
 // Unlike the planner, this tries every value at every upper group, even one that's not used below.
+// `best` has no entry where the pins leave a branch no way to take the value above it.
 fn best_score(tree: Tree, setting: Setting) -> Score {
   var best = Map<(GroupId, Value), Score>()
   for id in reverse 0..tree.groups.size {
     children = tree.groups.keys().filter(child => tree.parent(child) == id)
-    allowed =
-      all_values.filter(held => not children.is_empty() or held == value_of(tree, setting, id))
+    may_change = not children.is_empty() and not setting.pins.has(id)
+    must_inherit = setting.pins.has(id) and not setting.overrides.has(id)
+    allowed = all_values.filter(held => may_change or held == value_of(tree, setting, id))
     for above in all_values {
-      scores = allowed.map(held => {
-        total([score(tree, setting, id, above, held)] + children.map(child => best[(child, held)]))
+      scores = allowed.filter_map(held => {
+        if must_inherit and held != above { return none }
+        if children.any(child => not best.has((child, held))) { return none }
+        some(
+          total(
+            [score(tree, setting, id, above, held)] + children.map(child => best[(child, held)])
+          )
+        )
       })
 
-      best[(id, above)] = scores.min() else panic("a group may keep its value")
+      if scores.min() is some(least) { best[(id, above)] = least }
     }
   }
 
@@ -39,7 +49,7 @@ fn best_score(tree: Tree, setting: Setting) -> Score {
 }
 
 fn planned_score(tree: Tree, setting: Setting) -> Score {
-  values = best_values(tree, setting)
+  values = best_values(tree, setting, free_groups(tree, setting, setting.pins), setting.pins)
   total(values.map((id, held) => {
     above = tree.parent(id).map(parent => values[parent]) else :text(setting.default)
     score(tree, setting, id, above, held)
@@ -49,7 +59,9 @@ fn planned_score(tree: Tree, setting: Setting) -> Score {
 test "no plan is better, even on a tie" (seed: u64) {
   for size in 1..=30 {
     (tree, setting) = grow(seeds_from(seed, size))
-    expect planned_score(tree, setting) == best_score(tree, setting)
+    for tried in [setting, Setting { ..setting, pins: Set() }] {
+      expect planned_score(tree, tried) == best_score(tree, tried)
+    }
   }
 }
 

@@ -9,7 +9,7 @@ fn reports_for(overrides: [(GroupId, Str)]) -> List<Report> {
 
 expect reports_for([(2, "a")]).is_empty()
 
-test "a lift names the groups that it came from, and the one that had to be pinned" {
+test "a lift names the groups that it came from, and the one that needed an override" {
   expect reports_for([(2, "a"), (3, "a"), (4, "a")]) == [
     Report {
       setting: "Proxy",

@@ -11,6 +11,7 @@ pub fn tidied(org: Org, skipped: [Text] = []) -> Org {
     keeps_bottom_values(org.tree, setting, result.settings[at])
   }
 
+  claim every at, setting in org.settings { respects_pins(org.tree, setting, result.settings[at]) }
   claim result.override_count() <= org.override_count()
   claim every at, setting in org.settings {
     if skipped.has(setting.name) { identical(result.settings[at], setting) }
@@ -38,38 +39,67 @@ pub spec fn keeps_bottom_values(tree: Tree, before: Setting, after: Setting) -> 
   }
 }
 
+pub spec fn respects_pins(tree: Tree, before: Setting, after: Setting) -> Bool {
+  identical(after.pins, before.pins) and every id, _ in tree.groups {
+    if before.pins.has(id) { is_untouched(tree, before, after, id) }
+  }
+}
+
+// The group has the same value, and the same override or lack of one.
+pub spec fn is_untouched(tree: Tree, before: Setting, after: Setting, id: GroupId) -> Bool {
+  effective(tree, after, id) == effective(tree, before, id)
+    and after.overrides.get(id) == before.overrides.get(id)
+}
+
 fn tidied_setting(tree: Tree, setting: Setting) -> Setting {
-  claim keeps_bottom_values(tree, setting, result)
+  claim keeps_bottom_values(tree, setting, result) and respects_pins(tree, setting, result)
   claim every id, _ in result.overrides { tree.has(id) or setting.overrides.has(id) }
 
   // Overrides are never shuffled for no gain.
   claim result.overrides.size < setting.overrides.size or identical(result, setting)
 
-  // The planner only has a say above the bottom level.
-  planned = planner.best_values(tree, setting)
-  upper = tree.upper_groups()
+  held = setting.pins
+
+  // The planner only has a say at the free groups.
+  free = free_groups(tree, setting, held)
+  planned = planner.best_values(tree, setting, free, held)
   var values = Map<GroupId, Value>()
   for id, _ in tree.groups {
     invariant every done, value in values {
-      tree.has(done) and (upper.has(done) or value == effective(tree, setting, done))
+      tree.has(done) and (free.has(done) or value == effective(tree, setting, done))
     }
 
-    values[id] = if upper.has(id) { planned[id] } else { setting.value(tree, id) }
+    values[id] = if free.has(id) { planned[id] } else { setting.value(tree, id) }
   }
 
-  tidy = with_values(tree, setting, values)
+  tidy = with_values(tree, setting, values, held)
   if tidy.overrides.size < setting.overrides.size { tidy } else { setting }
 }
 
-// Writes an override just where a group's value differs from its parent's.
-fn with_values(tree: Tree, setting: Setting, values: Map<GroupId, Value>) -> Setting {
+// The groups whose value may change. A held group that inherits needs its parent's value to stay.
+pub fn free_groups(tree: Tree, setting: Setting, held: Set<GroupId>) -> Set<GroupId> {
+  relied_on =
+    Set.of(held.filter_map(id => if setting.overrides.has(id) { none } else { tree.parent(id) }))
+  tree.upper_groups().filter(id => not held.has(id) and not relied_on.has(id))
+}
+
+// Writes an override just where a group's value differs from its parent's, or a held group had one.
+fn with_values(
+  tree: Tree,
+  setting: Setting,
+  values: Map<GroupId, Value>,
+  held: Set<GroupId>,
+) -> Setting {
   proved require every id, _ in tree.groups { values.has(id) }
   claim result.name == setting.name and result.default == setting.default
   claim every id, _ in tree.groups { effective(tree, result, id) == values[id] } by {
     differences_are_enough(tree, result, values, id)
   }
 
-  overrides = values.filter((id, value) => value != handed_down(tree, setting, values, id))
+  overrides = values.filter((id, value) => {
+    value != handed_down(tree, setting, values, id) or (held.has(id) and setting.overrides.has(id))
+  })
+
   Setting { ..setting, overrides }
 }
 
@@ -87,11 +117,11 @@ proof fn differences_are_enough(
   require tree.has(id)
   require every other, _ in tree.groups {
     values.has(other)
-      and setting.overrides.get(other)
-        == if values.get(other) == handed_down(tree, setting, values, other) {
-          none
+      and values.get(other)
+        == if setting.overrides.has(other) {
+          setting.overrides.get(other)
         } else {
-          values.get(other)
+          handed_down(tree, setting, values, other)
         }
   }
 

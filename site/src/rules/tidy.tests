@@ -1,8 +1,8 @@
 import ./fixtures { Seed, grow, setting_of, tree_of }
 
 // The top has one office, 1, which has the teams 2 to 5.
-fn tidy_office(overrides: [(GroupId, Str)]) -> Setting {
-  tidied_setting(tree_of([0, 1, 1, 1, 1]), setting_of(overrides))
+fn tidy_office(overrides: [(GroupId, Str)], pins: [GroupId] = []) -> Setting {
+  tidied_setting(tree_of([0, 1, 1, 1, 1]), setting_of(overrides, pins))
 }
 
 test "a repeated value is lifted, and no higher than it has to be" {
@@ -38,8 +38,25 @@ test "an override stays where it is if another place would be no better" {
   expect tidied_setting(tree, setting) == setting_of([(0, "a"), (5, "d"), (6, "b")])
 }
 
+test "a pinned override stays, even if it only repeats what's above it" {
+  expect tidy_office([(2, "a"), (3, "a"), (4, "a"), (5, "a")], pins: [5])
+    == setting_of([(1, "a"), (5, "a")], pins: [5])
+  expect tidy_office([(0, "d"), (2, "d")], pins: [0]) == setting_of([(0, "d")], pins: [0])
+}
+
+test "a pinned inherited value stops a lift that would change it, or need an override there" {
+  (overrides, pins) = ([(2, "a"), (3, "a"), (4, "a")], [each(1, 5)])
+  expect tidy_office(overrides, pins) == setting_of(overrides, pins)
+}
+
+test "a pinned inherited value may come from another level afterwards" {
+  // The top has the offices 1 and 2, which have the teams 3 and 4.
+  setting = setting_of([(1, ""), (2, "")], pins: [3])
+  expect tidied_setting(tree_of([0, 0, 1, 2]), setting) == setting_of([(0, "")], pins: [3])
+}
+
 // Tries every way of giving overrides to the groups from `next` on, and returns the fewest that
-// keep the bottom-level values.
+// keep the bottom-level values, and the value and the override at each pin.
 fn fewest_by_search(tree: Tree, original: Setting, trial: Setting, next: GroupId) -> Int? {
   if next == tree.groups.size { return trial.overrides.size }
   is_bottom = tree.groups.all((_, group) => group.parent != next)
@@ -47,7 +64,12 @@ fn fewest_by_search(tree: Tree, original: Setting, trial: Setting, next: GroupId
   counts = choices.filter_map(choice => {
     var chosen = trial
     chosen.set(next, choice)
-    if is_bottom and chosen.value(tree, next) != original.value(tree, next) { return none }
+    is_pinned = original.pins.has(next)
+    if is_pinned and choice != original.overrides.get(next) { return none }
+    if (is_bottom or is_pinned) and chosen.value(tree, next) != original.value(tree, next) {
+      return none
+    }
+
     fewest_by_search(tree, original, chosen, next + 1)
   })
 
@@ -57,8 +79,10 @@ fn fewest_by_search(tree: Tree, original: Setting, trial: Setting, next: GroupId
 test "no arrangement has fewer overrides" (seeds: [Seed; 7]) {
   set_time_limit(120s)
   (tree, setting) = grow(seeds)
-  expect fewest_by_search(tree, setting, setting_of([]), 0)
-    == tidied_setting(tree, setting).overrides.size
+  for tried in [setting, Setting { ..setting, pins: Set() }] {
+    expect fewest_by_search(tree, tried, setting_of([]), 0)
+      == tidied_setting(tree, tried).overrides.size
+  }
 }
 
 test "tidying twice does no more than tidying once" (seeds: List<Seed>) {
