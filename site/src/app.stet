@@ -78,7 +78,7 @@ view Details() {
   <aside class="panel" aria-label="Details">
     match workspace.activity {
       :browsing | :filling_in(_) => <Inspector id={workspace.selected}/>
-      :tidying => <TidyPreview/>
+      :tidying(_) => <TidyPreview/>
       :tidied => <TidyResult/>
       :moving(plan) => <MovePanel plan={plan}/>
     }

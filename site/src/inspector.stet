@@ -60,6 +60,9 @@ view Actions(id: GroupId) {
     <button class="small" disabled={@is_top} on.click={start_move()}>
       <Icon name={icons.corner_down_right}/>"Move…"
     </button>
+    <button class="small" on.click={workspace.begin(:tidying(id))}>
+      <Icon name={icons.sparkles}/>"Tidy branch"
+    </button>
     <button class="small ghost" on.click={workspace.open_form(:rename(id))}>"Rename"</button>
     <button class="small ghost" disabled={@is_top} on.click={workspace.open_form(:delete(id))}>
       "Delete"

@@ -36,7 +36,7 @@ pub view Outline() {
     <div
       id="outline-scroller"
       class="scroller"
-      class.previewing={workspace.activity is :tidying | :moving(_)}
+      class.previewing={workspace.activity is :tidying(_) | :moving(_)}
       class.grabbing={row_drag.is_active}
       on.touchmove={if row_drag.is_active { event.prevent_default() }}
     >

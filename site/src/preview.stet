@@ -5,14 +5,14 @@ import ./tidying
 import ./workspace
 
 pub live org = match workspace.activity {
-  :tidying => tidying.outcome
+  :tidying(_) => tidying.outcome
   :moving(_) => mover.outcome
   else => workspace.org
 }
 
 // The kinds of cell that the legend has to explain.
 pub live marks: List<CellKind> = match workspace.activity {
-  :tidying => [:written, :removed, :changed]
+  :tidying(_) => [:written, :removed, :changed]
   :moving(_) => [:own, :changed, :written]
   else => [:own, :inherited]
 }

@@ -9,16 +9,23 @@ import ./workspace { label_of, labels_of }
 pub view TidyPreview() {
   live before = workspace.org.override_count()
   live after = tidying.outcome.override_count()
+  live scope: Text = if tidying.covers_everything {
+    "all of {label_of(tidying.branch)}"
+  } else {
+    "the {label_of(tidying.branch)} branch"
+  }
 
   <div class="panel-body">
     if tidying.proposals.is_empty() {
       <div class="empty">
         <Icon name={icons.sparkles}/>
         <h2 tabindex="-1" autofocus>"Nothing to tidy"</h2>
-        <p>"The bottom-level groups can't get their values from any fewer overrides."</p>
+        <p>
+          "In {@scope}, the bottom-level groups can't get their values from any fewer overrides."
+        </p>
       </div>
     } else {
-      <Summary title="Tidy preview" before={@before} after={@after}/>
+      <Summary title="Tidy preview for {@scope}" before={@before} after={@after}/>
       for report in tidying.proposals {
         is_included = not tidying.skipped.has(report.setting)
         <ReportCard report={report} is_included={is_included}>

@@ -185,3 +185,49 @@ test "a pinned empty override and a pinned repeat both stay where they are" {
   expect row(tab, "Logistics")[4] == "Login banner: Hello (inherited)"
   expect row(tab, "Kiosks")[4] == "Login banner: empty (set here, pinned)"
 }
+
+fn tidy_branch(tab: BrowserTab, group: Str) {
+  select(tab, group)
+  tab.click("Tidy branch")
+}
+
+test "a branch is tidied by itself, and the main button still covers everything" {
+  set_time_limit(120s)
+  tab = open_tab("/")
+  tidy_branch(tab, "Berlin")
+  expect tab.is_visible("Tidy preview for the Berlin branch")
+  expect tab.texts(css("h2")) == ["35 → 30 overrides"] and tab.texts(css(".spare")) == ["−12"]
+  expect tab.texts(css(".report li:not(.caveat)")) == [
+    "Lift CET to Berlin from Finance, Legal and Robotics.",
+    "Remove German from Legal, which inherits it from Berlin.",
+    "Lift 5 min to Berlin from Finance, Legal and Robotics.",
+  ]
+
+  tab.click("Apply tidy")
+  expect totals(tab) == "22 groups · 30 overrides"
+  expect row(tab, "Europe")[3] == "Screen lock: 10 min (set here)"
+  expect row(tab, "Sales")[2] == "Proxy: eu.proxy (set here)"
+
+  tidy_branch(tab, "Berlin")
+  expect tab.is_visible("Nothing to tidy") and tab.has_text(css(".panel"), "In the Berlin branch")
+  tab.click("Tidy")
+  expect tab.is_visible("Tidy preview for all of Northwind")
+  expect tab.texts(css("h2")) == ["30 → 23 overrides"]
+}
+
+test "a branch's tidy leaves its pins alone" {
+  tab = open_tab("/")
+  toggle_pin(tab, "Legal", "Time zone")
+  tidy_branch(tab, "Berlin")
+  expect tab.texts(css("h2")) == ["35 → 31 overrides"]
+  expect steps_for(tab, "Time zone")[0] == "Lift CET to Berlin from Finance and Robotics."
+  tab.click("Apply tidy")
+  expect row(tab, "Legal")[0] == "Time zone: CET (set here, pinned)"
+}
+
+test "a branch may be just one team" {
+  tab = open_tab("/")
+  tidy_branch(tab, "Sales")
+  expect tab.texts(css(".report li"))
+    == ["Remove eu.proxy from Sales, which inherits it from Europe."]
+}

@@ -1,7 +1,8 @@
 // The steps of a tidy: preview it, leave some settings out, and apply it.
 import ./rules/org { Org }
 import ./rules/report { Report }
-import ./rules/tidy { keeps_bottom_values, respects_pins, tidied }
+import ./rules/tidy { keeps_bottom_values, respects_pins, stays_in_branch, tidied }
+import ./rules/tree { GroupId }
 import ./workspace
 
 data Applied { outcome: Org, reports: List<Report>, revision: Int }
@@ -9,11 +10,16 @@ data Applied { outcome: Org, reports: List<Report>, revision: Int }
 pub var skipped = List<Text>()
 var last_applied: Applied? = none
 
-live fully_tidy = tidied(workspace.org)
+pub live branch: GroupId =
+  if workspace.activity is :tidying(chosen) { chosen } else { workspace.org.tree.top }
+pub live covers_everything = @branch == workspace.org.tree.top
+
+live fully_tidy = tidied(workspace.org, workspace.org.tree.top)
+live all_ticked = if @covers_everything { @fully_tidy } else { tidied(workspace.org, @branch) }
 
 pub live spare_count = workspace.org.override_count() - @fully_tidy.override_count()
-pub live proposals = report.reports(workspace.org, @fully_tidy)
-pub live outcome = if @skipped.is_empty() { @fully_tidy } else { tidied(workspace.org, @skipped) }
+pub live proposals = report.reports(workspace.org, @all_ticked)
+pub live outcome = if @skipped.is_empty() { @all_ticked } else { tidied(workspace.org, @branch, @skipped) }
 
 // What the last tidy did, for as long as the organization is as it left it.
 pub live done: List<Report> = if @last_applied is some(last) and last.outcome == workspace.org {
@@ -42,6 +48,9 @@ pub fn apply() {
         keeps_bottom_values(now.tree, setting, next.settings[at])
           and respects_pins(now.tree, setting, next.settings[at])
           and next.settings[at].overrides.size <= setting.overrides.size
+          and (if workspace.activity is :tidying(chosen) {
+            stays_in_branch(now.tree, setting, next.settings[at], chosen)
+          })
           and if @skipped.has(setting.name) { identical(next.settings[at], setting) }
       }
   }

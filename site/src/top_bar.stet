@@ -41,7 +41,7 @@ pub view TopBar() {
       class="primary"
       aria-label="Tidy"
       data-tip="See how to write fewer overrides"
-      on.click={workspace.begin(:tidying)}
+      on.click={workspace.begin(:tidying(workspace.org.tree.top))}
     >
       <Icon name={icons.sparkles}/>
       "Tidy"

@@ -19,7 +19,7 @@ pub type Form =
 pub data Plan { group: GroupId, parent: GroupId? = none, carries: Bool = false }
 
 // Any change to the organization ends the activity, so one never refers to a group that has gone.
-pub type Activity = browsing | filling_in(Form) | tidying | tidied | moving(Plan)
+pub type Activity = browsing | filling_in(Form) | tidying(branch: GroupId) | tidied | moving(Plan)
 
 pub var org = saving.saved_org()
 pub var hues = Hues(@org)

@@ -4,7 +4,7 @@ import ./tidy { tidied }
 // The top has one office, 1, which has the teams 2 to 5.
 fn reports_for(overrides: [(GroupId, Str)]) -> List<Report> {
   org = Org(tree_of([0, 1, 1, 1, 1]), [setting_of(overrides)])
-  reports(org, tidied(org))
+  reports(org, tidied(org, 0))
 }
 
 expect reports_for([(2, "a")]).is_empty()
@@ -27,9 +27,10 @@ test "a removal says why the override isn't needed" {
   expect reports_for([(0, "a"), (1, "b")])[0].steps == [:removed_unneeded(:text("a"), 0)]
 }
 
-test "following the steps by hand gives the tidy overrides" (seeds: List<Seed>) {
+test "following the steps by hand gives the tidy overrides" (seeds: List<Seed>, pick: u8) {
   (tree, before) = grow(seeds)
-  after = tidied(Org(tree, [before])).settings[0]
+  branch = each(0, Int(pick) % tree.groups.size)
+  after = tidied(Org(tree, [before]), branch).settings[0]
   var kept = copy before.overrides, written = Overrides()
   for step in steps_between(tree, before, after) {
     match step {
@@ -55,11 +56,13 @@ test "following the steps by hand gives the tidy overrides" (seeds: List<Seed>) 
 
 test "each reason that a report gives is true, and it names every group that changes" (
   seeds: List<Seed>,
+  pick: u8,
 ) {
   (tree, before) = grow(seeds)
   org = Org(tree, [before])
-  after = tidied(org).settings[0]
-  report = reports(org, tidied(org)).first() else return
+  tidy = tidied(org, each(0, Int(pick) % tree.groups.size))
+  after = tidy.settings[0]
+  report = reports(org, tidy).first() else return
   upper = tree.upper_groups()
   for step in report.steps {
     match step {

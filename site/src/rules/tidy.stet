@@ -2,31 +2,36 @@
 import ./org { Org }
 import ./planner
 import ./setting { Overrides, Setting, Value, effective }
-import ./tree { GroupId, Tree, at_bottom }
+import ./tree { GroupId, Tree, at_bottom, in_branch }
 
-// Tidies every setting but those that are named in `skipped`.
-pub fn tidied(org: Org, skipped: [Text] = []) -> Org {
+// Tidies every setting but those that are named in `skipped`. The top's branch is everything.
+pub fn tidied(org: Org, branch: GroupId, skipped: [Text] = []) -> Org {
   claim identical(result.tree, org.tree) and result.settings.size == org.settings.size
   claim every at, setting in org.settings {
     keeps_bottom_values(org.tree, setting, result.settings[at])
   }
 
   claim every at, setting in org.settings { respects_pins(org.tree, setting, result.settings[at]) }
+  claim every at, setting in org.settings {
+    stays_in_branch(org.tree, setting, result.settings[at], branch)
+  }
+
   claim result.override_count() <= org.override_count()
   claim every at, setting in org.settings {
     if skipped.has(setting.name) { identical(result.settings[at], setting) }
   }
 
+  outside = org.tree.outside(branch)
   settings = org.settings.map(setting => {
-    if skipped.has(setting.name) { setting } else { tidied_setting(org.tree, setting) }
+    if skipped.has(setting.name) { setting } else { tidied_setting(org.tree, setting, outside) }
   })
 
   Org(org.tree, settings)
 }
 
 // The preview lists the steps of a full tidy, so those that are still ticked have to be the same.
-pub proof fn skipping_changes_no_other_setting(org: Org, skipped: [Text]) {
-  claim if tidied(org) returns full and tidied(org, skipped) returns partial {
+pub proof fn skipping_changes_no_other_setting(org: Org, branch: GroupId, skipped: [Text]) {
+  claim if tidied(org, branch) returns full and tidied(org, branch, skipped) returns partial {
     every at, setting in org.settings {
       skipped.has(setting.name) or identical(partial.settings[at], full.settings[at])
     }
@@ -45,20 +50,31 @@ pub spec fn respects_pins(tree: Tree, before: Setting, after: Setting) -> Bool {
   }
 }
 
+pub spec fn stays_in_branch(tree: Tree, before: Setting, after: Setting, branch: GroupId) -> Bool {
+  every id, _ in tree.groups {
+    in_branch(tree, id, branch) or is_untouched(tree, before, after, id)
+  }
+}
+
 // The group has the same value, and the same override or lack of one.
 pub spec fn is_untouched(tree: Tree, before: Setting, after: Setting, id: GroupId) -> Bool {
   effective(tree, after, id) == effective(tree, before, id)
     and after.overrides.get(id) == before.overrides.get(id)
 }
 
-fn tidied_setting(tree: Tree, setting: Setting) -> Setting {
+fn tidied_setting(tree: Tree, setting: Setting, outside: Set<GroupId> = Set()) -> Setting {
   claim keeps_bottom_values(tree, setting, result) and respects_pins(tree, setting, result)
+  claim every id, _ in tree.groups {
+    if outside.has(id) { is_untouched(tree, setting, result, id) }
+  }
+
   claim every id, _ in result.overrides { tree.has(id) or setting.overrides.has(id) }
 
   // Overrides are never shuffled for no gain.
   claim result.overrides.size < setting.overrides.size or identical(result, setting)
 
-  held = setting.pins
+  // A group outside the branch is left alone just as a pinned one is.
+  held = setting.pins.union(outside)
 
   // The planner only has a say at the free groups.
   free = free_groups(tree, setting, held)

@@ -1,4 +1,4 @@
-import ./fixtures { Seed, grow, setting_of, tree_of }
+import ./fixtures { Seed, grow, seeds_from, setting_of, tree_of }
 
 // The top has one office, 1, which has the teams 2 to 5.
 fn tidy_office(overrides: [(GroupId, Str)], pins: [GroupId] = []) -> Setting {
@@ -56,21 +56,27 @@ test "a pinned inherited value may come from another level afterwards" {
 }
 
 // Tries every way of giving overrides to the groups from `next` on, and returns the fewest that
-// keep the bottom-level values, and the value and the override at each pin.
-fn fewest_by_search(tree: Tree, original: Setting, trial: Setting, next: GroupId) -> Int? {
+// keep the bottom-level values, and the value and the override at each pin and outside `branch`.
+fn fewest_by_search(
+  tree: Tree,
+  original: Setting,
+  trial: Setting,
+  next: GroupId,
+  branch: GroupId = 0,
+) -> Int? {
   if next == tree.groups.size { return trial.overrides.size }
   is_bottom = tree.groups.all((_, group) => group.parent != next)
   choices: List<Value?> = [none, :empty, :text("a"), :text("b"), :text("d")]
   counts = choices.filter_map(choice => {
     var chosen = trial
     chosen.set(next, choice)
-    is_pinned = original.pins.has(next)
-    if is_pinned and choice != original.overrides.get(next) { return none }
-    if (is_bottom or is_pinned) and chosen.value(tree, next) != original.value(tree, next) {
+    is_held = original.pins.has(next) or not tree.path(next).has(branch)
+    if is_held and choice != original.overrides.get(next) { return none }
+    if (is_bottom or is_held) and chosen.value(tree, next) != original.value(tree, next) {
       return none
     }
 
-    fewest_by_search(tree, original, chosen, next + 1)
+    fewest_by_search(tree, original, chosen, next + 1, branch)
   })
 
   counts.min()
@@ -85,10 +91,20 @@ test "no arrangement has fewer overrides" (seeds: [Seed; 7]) {
   }
 }
 
-test "tidying twice does no more than tidying once" (seeds: List<Seed>) {
+test "no arrangement of a branch has fewer overrides" (seed: u64) {
+  set_time_limit(120s)
+  (tree, setting) = grow(seeds_from(seed, 7))
+  for branch in 1..7 {
+    expect fewest_by_search(tree, setting, setting_of([]), 0, branch)
+      == tidied(Org(tree, [setting]), branch).override_count()
+  }
+}
+
+test "tidying twice does no more than tidying once" (seeds: List<Seed>, pick: u8) {
   (tree, setting) = grow(seeds)
-  once = tidied(Org(tree, [setting]))
-  expect tidied(once) == once
+  branch = each(0, Int(pick) % tree.groups.size)
+  once = tidied(Org(tree, [setting]), branch)
+  expect tidied(once, branch) == once
 }
 
 // The page plans a tidy whenever it loads or changes, for the count on the Tidy button.

@@ -80,6 +80,16 @@ pub fn Tree.branch(self, id: GroupId) -> List<GroupId> {
   @groups.keys().filter(other => @is_in_branch(other, id))
 }
 
+pub fn Tree.outside(self, branch: GroupId) -> Set<GroupId> {
+  claim every id: GroupId {
+    result.has(id) == (@has(id) and not in_branch(self, id, branch))
+  }
+
+  // The page asks this at every change, and needn't climb from each group to find out.
+  if branch == @top { return Set() }
+  Set.of(@groups.keys().filter(id => not @is_in_branch(id, branch)))
+}
+
 // The groups from the top down to this one.
 pub fn Tree.path(self, id: GroupId) -> List<GroupId> {
   var path: List<GroupId> = [id]

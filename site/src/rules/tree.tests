@@ -10,6 +10,7 @@ fn acme() -> Tree {
 
 expect acme().path(5) == [1, 2, 4, 5]
 expect acme().branch(2) == [2, 4, 5]
+expect acme().outside(2) == Set.of([1, 3]) and acme().outside(1).is_empty()
 expect acme().upper_groups() == Set.of([1, 2, 4])
 expect acme().children()[1] == [2, 3]
 
