@@ -2,7 +2,7 @@
 import icons { Icon }
 import ./cancel_button { CancelButton }
 import ./chip { Chip }
-import ./rules/report { Report, Step }
+import ./rules/report { Change, Report, Step }
 import ./tidying
 import ./workspace { label_of, labels_of }
 
@@ -98,17 +98,24 @@ view ReportCard(report: Report, is_included: Bool = true, children: view()) {
     if is_included {
       <ul>
         for at, step in report.steps key at { <StepLine setting={report.setting} step={step}/> }
-        if not report.changed_groups.is_empty() {
-          <li class="caveat">
-            <Icon name={icons.info}/>
-            <span>
-              "Above the bottom level, the value changes at {labels_of(report.changed_groups)}."
-            </span>
-          </li>
-        }
+        for change in report.changes { <ChangeLine setting={report.setting} change={change}/> }
       </ul>
     }
   </article>
+}
+
+view ChangeLine(setting: Str, change: Change) {
+  live verb = if workspace.activity is :tidied { "changed" } else { "changes" }
+
+  <li class="caveat">
+    <Icon name={icons.info}/>
+    <span>
+      "The value at {label_of(change.group)} {@verb} from "
+      <Chip setting={setting} value={change.from}/>
+      " to "
+      <Chip setting={setting} value={change.to} kind={:changed}/>
+    </span>
+  </li>
 }
 
 view StepLine(setting: Str, step: Step) {

@@ -8,18 +8,19 @@ with test_tabs
 const sample_steps: List<Text> = [
   "Lifted CET to Berlin from Finance, Legal and Robotics.",
   "Removed Central from Support, which inherits it from Austin.",
-  "Above the bottom level, the value changes at Berlin.",
+  "The value at Berlin changed from UTC to CET",
   "Lifted French to Montréal from Design and Research.",
   "Removed German from Legal, which inherits it from Berlin.",
-  "Above the bottom level, the value changes at Montréal.",
+  "The value at Montréal changed from English to French",
   "Removed eu.proxy from Sales, which inherits it from Europe.",
   "Lifted 5 min to Europe from Lisbon, Finance, Legal and Robotics.",
   "Removed 10 min from Europe, where no bottom-level group needs it.",
   "Removed 15 min from Platform, which inherits it from Northwind.",
-  "Above the bottom level, the value changes at Europe and Berlin.",
+  "The value at Europe changed from 10 min to 5 min",
+  "The value at Berlin changed from 10 min to 5 min",
   "Lifted empty to Tokyo from Kiosks, Retail and Showroom.",
   "Added Staff only at Logistics, so that it keeps its value.",
-  "Above the bottom level, the value changes at Tokyo.",
+  "The value at Tokyo changed from Staff only to empty",
 ]
 
 test "a tidy is previewed in the list and in the outline, and can be canceled" {
@@ -30,7 +31,11 @@ test "a tidy is previewed in the list and in the outline, and can be canceled" {
   expect tab.attribute(css(".gauge > div"), "style") == "width: 65%;"
   expect tab.texts(css(".report .number")) == ["8 → 5", "7 → 5", "7 → 6", "8 → 3", "5 → 4"]
   expect tab.texts(css(".report li")) == sample_steps.map(
-    step => step.replace("Lifted", "Lift").replace("Removed", "Remove").replace("Added", "Add")
+    step => step
+      .replace("Lifted", "Lift")
+      .replace("Removed", "Remove")
+      .replace("Added", "Add")
+      .replace("changed", "changes")
   )
   expect row(tab, "Berlin")[0] == "Time zone: CET (would be written)"
   expect row(tab, "Berlin")[3] == "Screen lock: 5 min (would change)"

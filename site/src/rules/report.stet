@@ -12,13 +12,15 @@ pub type Step =
   // The group used to inherit this value, and would otherwise lose it.
   | added(value: Value, group: GroupId)
 
+pub data Change { key group: GroupId, from: Value, to: Value }
+
 pub data Report {
   key setting: Name,
   count_before: Int,
   count_after: Int,
   steps: List<Step>,
   // These are all upper groups. A group that's put under one later will inherit the new value.
-  changed_groups: List<GroupId>,
+  changes: List<Change>,
 }
 
 // Has a report for each setting that the tidy changed.
@@ -49,8 +51,12 @@ pub spec fn explains(report: Report, tree: Tree, before: Setting, after: Setting
     and report.count_before == before.overrides.size
     and report.count_after == after.overrides.size
     and (every step in report.steps { happened(step, tree, before, after) })
+    and (every change in report.changes {
+      change.from == effective(tree, before, change.group)
+        and change.to == effective(tree, after, change.group)
+    })
     and every id: GroupId {
-      report.changed_groups.has(id)
+      (any change in report.changes { change.group == id })
         == (tree.has(id) and effective(tree, before, id) != effective(tree, after, id))
     }
 }
@@ -78,12 +84,17 @@ pub spec fn is_only_in(setting: Setting, other: Setting, id: GroupId, own: Value
 fn compare(tree: Tree, before: Setting, after: Setting) -> Report {
   claim explains(result, tree, before, after)
 
+  changed = tree.top_down().filter(id => before.value(tree, id) != after.value(tree, id))
   Report {
     setting: before.name,
     count_before: before.overrides.size,
     count_after: after.overrides.size,
     steps: steps_between(tree, before, after),
-    changed_groups: tree.top_down().filter(id => before.value(tree, id) != after.value(tree, id)),
+    changes: changed.map(group => Change {
+      group,
+      from: before.value(tree, group),
+      to: after.value(tree, group),
+    }),
   }
 }
 

@@ -16,7 +16,7 @@ test "a lift names the groups that it came from, and the one that needed an over
       count_before: 3,
       count_after: 2,
       steps: [:lifted(:text("a"), [2, 3, 4], 1), :added(:text("d"), 5)],
-      changed_groups: [1],
+      changes: [Change { group: 1, from: :text("d"), to: :text("a") }],
     },
   ]
 }
@@ -77,5 +77,6 @@ test "each reason that a report gives is true, and it names every group that cha
   }
 
   changed = tree.groups.keys().filter(id => value_of(tree, before, id) != value_of(tree, after, id))
-  expect report.changed_groups.sorted() == changed and changed.all(id => upper.has(id))
+  expect report.changes.map(change => change.group).sorted() == changed
+    and changed.all(id => upper.has(id))
 }
