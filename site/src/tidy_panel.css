@@ -7,6 +7,7 @@
 }
 
 .gauge > div { height: 100%; background: var(--primary); transition: width 300ms; }
+.pin-cost { margin-block: 0.5rem 0; font-weight: 600; }
 
 .report { margin-top: 0.875rem; padding-top: 0.875rem; border-top: 1px solid var(--border); }
 .report header { display: flex; align-items: center; justify-content: space-between; gap: 1rem; }

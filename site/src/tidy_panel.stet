@@ -21,11 +21,17 @@ pub view TidyPreview() {
         <Icon name={icons.sparkles}/>
         <h2 tabindex="-1" autofocus>"Nothing to tidy"</h2>
         <p>
-          "In {@scope}, the bottom-level groups can't get their values from any fewer overrides."
+          if tidying.pinned_spare_count == 0 {
+            "In {@scope}, the bottom-level groups can't get their values from any fewer overrides."
+          } else {
+            "In {@scope}, the pins allow no fewer overrides."
+          }
         </p>
+        <PinCost/>
       </div>
     } else {
       <Summary title="Tidy preview for {@scope}" before={@before} after={@after}/>
+      <PinCost/>
       for report in tidying.proposals {
         is_included = not tidying.skipped.has(report.setting)
         <ReportCard report={report} is_included={is_included}>
@@ -46,6 +52,14 @@ pub view TidyPreview() {
     <CancelButton label={if tidying.proposals.is_empty() { "Close" } else { "Cancel" }}/>
     if not tidying.proposals.is_empty() { <ApplyButton disabled={@after == @before}/> }
   </footer>
+}
+
+view PinCost() {
+  if workspace.org.pin_count() == 0 { return }
+
+  <p class="pin-cost">
+    "{tidying.pinned_spare_count.with_noun("more override", "more overrides")} would go without the pins."
+  </p>
 }
 
 view ApplyButton(disabled: Bool) {

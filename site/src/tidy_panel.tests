@@ -1,7 +1,7 @@
 import test_tabs { BrowserTab, css, open_tab }
 import ./rules/org { Org }
 import ./rules/tree { Tree }
-import ./steps { open_with, row, select, set_value, toggle_pin, totals, values }
+import ./steps { open_with, row, saved_org, select, set_value, toggle_pin, totals, values }
 
 with test_tabs
 
@@ -235,4 +235,51 @@ test "a branch may be just one team" {
   tidy_branch(tab, "Sales")
   expect tab.texts(css(".report li"))
     == ["Remove eu.proxy from Sales, which inherits it from Europe."]
+}
+
+test "the preview says what the pins cost, even when they leave nothing to tidy" {
+  set_time_limit(120s)
+  tab = open_tab("/")
+  toggle_pin(tab, "Europe", "Screen lock")
+  expect totals(tab) == "22 groups · 35 overrides · 1 pin"
+  tab.click("Tidy")
+  expect tab.texts(css("h2")) == ["35 → 25 overrides"]
+  expect tab.is_visible("2 more overrides would go without the pins.")
+  expect steps_for(tab, "Screen lock") == [
+    "Lift 5 min to Berlin from Finance, Legal and Robotics.",
+    "Remove 15 min from Platform, which inherits it from Northwind.",
+    "The value at Berlin changes from 10 min to 5 min",
+  ]
+
+  tab.click("Apply tidy")
+  org = saved_org(tab)
+  setters = org.settings[3].overrides.keys().map(id => Text(org.tree.name(id))).sorted()
+  expect setters.map(name => "{name} {row(tab, name)[3]}") == [
+    "Berlin Screen lock: 5 min (set here)",
+    "Europe Screen lock: 10 min (set here, pinned)",
+    "Kiosks Screen lock: 1 min (set here)",
+    "Lisbon Screen lock: 5 min (set here)",
+    "Northwind Screen lock: 15 min (set here)",
+  ]
+
+  tab.click("Tidy")
+  expect tab.is_visible("Nothing to tidy")
+  expect tab.is_visible("2 more overrides would go without the pins.")
+}
+
+test "what the pins cost follows the branch, and the ticks that are shown" {
+  set_time_limit(120s)
+  tab = open_tab("/")
+  toggle_pin(tab, "Europe", "Screen lock")
+  tidy_branch(tab, "Berlin")
+  expect tab.is_visible("0 more overrides would go without the pins.")
+  tab.click("Tidy")
+  tab.click("Tidy Screen lock")
+  tab.click("Tidy Proxy")
+  expect tab.is_visible("0 more overrides would go without the pins.")
+
+  toggle_pin(tab, "Sales", "Proxy")
+  tab.click("Tidy")
+  expect not tab.is_visible("Tidy Proxy") and not tab.is_checked("Tidy Screen lock")
+  expect tab.is_visible("1 more override would go without the pins.")
 }

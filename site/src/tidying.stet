@@ -1,7 +1,7 @@
 // The steps of a tidy: preview it, leave some settings out, and apply it.
 import ./rules/org { Org }
 import ./rules/report { Report }
-import ./rules/tidy { keeps_bottom_values, respects_pins, stays_in_branch, tidied }
+import ./rules/tidy { keeps_bottom_values, kept_by_pins, respects_pins, stays_in_branch, tidied }
 import ./rules/tree { GroupId }
 import ./workspace
 
@@ -20,6 +20,10 @@ live all_ticked = if @covers_everything { @fully_tidy } else { tidied(workspace.
 pub live spare_count = workspace.org.override_count() - @fully_tidy.override_count()
 pub live proposals = report.reports(workspace.org, @all_ticked)
 pub live outcome = if @skipped.is_empty() { @all_ticked } else { tidied(workspace.org, @branch, @skipped) }
+
+// A setting that was unticked earlier may have no steps now, and so no box that shows it.
+live unticked = @skipped.filter(name => @proposals.any(proposal => proposal.setting == name))
+pub live pinned_spare_count = kept_by_pins(workspace.org, @branch, @unticked)
 
 // What the last tidy did, for as long as the organization is as it left it.
 pub live done: List<Report> = if @last_applied is some(last) and last.outcome == workspace.org {

@@ -38,6 +38,17 @@ pub proof fn skipping_changes_no_other_setting(org: Org, branch: GroupId, skippe
   }
 }
 
+// How many more overrides the same tidy would remove if nothing were pinned.
+pub fn kept_by_pins(org: Org, branch: GroupId, skipped: [Text]) -> Int {
+  outside = org.tree.outside(branch)
+  org.settings.sum(setting => {
+    if setting.pins.is_empty() or skipped.has(setting.name) { return 0 }
+    unpinned = Setting { ..setting, pins: Set() }
+    tidied_setting(org.tree, setting, outside).overrides.size
+      - tidied_setting(org.tree, unpinned, outside).overrides.size
+  })
+}
+
 pub spec fn keeps_bottom_values(tree: Tree, before: Setting, after: Setting) -> Bool {
   after.name == before.name and after.default == before.default and every id, _ in tree.groups {
     if at_bottom(tree, id) { effective(tree, after, id) == effective(tree, before, id) }

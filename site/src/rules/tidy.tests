@@ -107,6 +107,16 @@ test "tidying twice does no more than tidying once" (seeds: List<Seed>, pick: u8
   expect tidied(once, branch) == once
 }
 
+test "unpinning everything would save just what the pins are said to keep" (seed: u64) {
+  (tree, setting) = grow(seeds_from(seed, 12))
+  (org, unpinned) = (Org(tree, [setting]), Org(tree, [Setting { ..setting, pins: Set() }]))
+  for branch in 0..12 {
+    kept = kept_by_pins(org, branch, [])
+    expect kept >= 0 and kept_by_pins(org, branch, ["Proxy"]) == 0
+    expect tidied(org, branch).override_count() - kept == tidied(unpinned, branch).override_count()
+  }
+}
+
 // The page plans a tidy whenever it loads or changes, for the count on the Tidy button.
 test "100,000 groups are tidied within the time limit, however wide and varied they are" {
   (width, variety) = (each(10, 300, 100_000), each(3, 100_000))
