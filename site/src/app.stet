@@ -22,6 +22,7 @@ import ./workspace
 // meanwhile.
 claim never uses workspace.save except [
   tidy_panel.ApplyButton,
+  tidy_panel.PinButton,
   inspector.PinToggle,
   move_panel.MoveButton,
   row_drag.put_down,

@@ -8,6 +8,7 @@
 
 .gauge > div { height: 100%; background: var(--primary); transition: width 300ms; }
 .pin-cost { margin-block: 0.5rem 0; font-weight: 600; }
+.hint { margin-block: 0.5rem 0; color: var(--muted-foreground); font-size: 0.8125rem; }
 
 .report { margin-top: 0.875rem; padding-top: 0.875rem; border-top: 1px solid var(--border); }
 .report header { display: flex; align-items: center; justify-content: space-between; gap: 1rem; }
@@ -19,5 +20,9 @@ li b { font-weight: 600; }
 li > :global(svg) { flex: none; width: 1rem; height: 1.5rem; color: var(--primary-text); }
 .removal > :global(svg) { color: var(--destructive); }
 .caveat, .caveat > :global(svg) { color: var(--muted-foreground); font-size: 0.8125rem; }
+
+.unbroken { white-space: nowrap; }
+.pin { display: inline; font: inherit; text-align: start; white-space: normal; }
+.pin :global(svg) { display: inline; width: 0.75rem; height: 0.75rem; margin-inline-start: 0.125rem; }
 
 .from-start { justify-content: flex-start; }

@@ -3,8 +3,9 @@ import icons { Icon }
 import ./cancel_button { CancelButton }
 import ./chip { Chip }
 import ./rules/report { Change, Report, Step }
+import ./rules/tree { GroupId }
 import ./tidying
-import ./workspace { label_of, labels_of }
+import ./workspace { label_of }
 
 pub view TidyPreview() {
   live before = workspace.org.override_count()
@@ -15,7 +16,8 @@ pub view TidyPreview() {
     "the {label_of(tidying.branch)} branch"
   }
 
-  <div class="panel-body">
+  // A pin's button goes once it's pressed. Its step, its card or this then takes the focus.
+  <div class="panel-body" tabindex="-1">
     if tidying.proposals.is_empty() {
       <div class="empty">
         <Icon name={icons.sparkles}/>
@@ -32,6 +34,9 @@ pub view TidyPreview() {
     } else {
       <Summary title="Tidy preview for {@scope}" before={@before} after={@after}/>
       <PinCost/>
+      <p class="hint">
+        "Press a group's name to pin its value as it is now. Cancel keeps those pins."
+      </p>
       for report in tidying.proposals {
         is_included = not tidying.skipped.has(report.setting)
         <ReportCard report={report} is_included={is_included}>
@@ -89,7 +94,7 @@ pub view TidyResult() {
 }
 
 view Summary(title: Str, before: Int, after: Int) {
-  <header>
+  <header aria-live="polite">
     <div class="eyebrow">{title}</div>
     <h2 tabindex="-1" autofocus>
       "{before.with_commas()} → {after.with_noun("override", "overrides")}"
@@ -102,7 +107,7 @@ view Summary(title: Str, before: Int, after: Int) {
 }
 
 view ReportCard(report: Report, is_included: Bool = true, children: view()) {
-  <article class="report">
+  <article class="report" tabindex="-1">
     <header>
       children()
       <span class="muted number">
@@ -124,7 +129,7 @@ view ChangeLine(setting: Str, change: Change) {
   <li class="caveat">
     <Icon name={icons.info}/>
     <span>
-      "The value at {label_of(change.group)} {@verb} from "
+      "The value at "<Pinnable setting={setting} groups={[change.group]}/>"{@verb} from "
       <Chip setting={setting} value={change.from}/>
       " to "
       <Chip setting={setting} value={change.to} kind={:changed}/>
@@ -135,43 +140,77 @@ view ChangeLine(setting: Str, change: Change) {
 view StepLine(setting: Str, step: Step) {
   live verb = verb_for(step, workspace.activity is :tidied)
 
-  match step {
-    :lifted(value, from, to) => <li>
-      <Icon name={icons.arrow_up}/>
-      <span>
-        <b>"{@verb} "</b>
-        <Chip setting={setting} value={value}/>
-        " to {label_of(to)} from {labels_of(from)}."
-      </span>
-    </li>
-    :added(value, group) => <li>
-      <Icon name={icons.pin}/>
-      <span>
-        <b>"{@verb} "</b>
-        <Chip setting={setting} value={value}/>
-        " at {label_of(group)}, so that it keeps its value."
-      </span>
-    </li>
-    :removed_repeat(value, group, source) => <li class="removal">
-      <Icon name={icons.minus}/>
-      <span>
-        <b>"{@verb} "</b><Chip setting={setting} value={value}/>" from {label_of(group)}, "
-        if source is some(id) {
-          "which inherits it from {label_of(id)}."
-        } else {
-          "since it's the default."
-        }
-      </span>
-    </li>
-    :removed_unneeded(value, group) => <li class="removal">
-      <Icon name={icons.minus}/>
-      <span>
-        <b>"{@verb} "</b>
-        <Chip setting={setting} value={value}/>
-        " from {label_of(group)}, where no bottom-level group needs it."
-      </span>
-    </li>
+  <li tabindex="-1" class.removal={step is :removed_repeat(_, _, _) | :removed_unneeded(_, _)}>
+    match step {
+      :lifted(value, from, to) => {
+        <Icon name={icons.arrow_up}/>
+        <span>
+          <b>"{@verb} "</b><Chip setting={setting} value={value}/>
+          " to "<Pinnable setting={setting} groups={[to]}/>
+          "from "<Pinnable setting={setting} groups={from} ending="."/>
+        </span>
+      }
+      :added(value, group) => {
+        <Icon name={icons.plus}/>
+        <span>
+          <b>"{@verb} "</b><Chip setting={setting} value={value}/>
+          " at "
+          <Pinnable setting={setting} groups={[group]} ending=","/>
+          "so that it keeps its value."
+        </span>
+      }
+      :removed_repeat(value, group, source) => {
+        <Icon name={icons.minus}/>
+        <span>
+          <b>"{@verb} "</b><Chip setting={setting} value={value}/>
+          " from "<Pinnable setting={setting} groups={[group]} ending=","/>
+          if source is some(id) {
+            "which inherits it from {label_of(id)}."
+          } else {
+            "since it's the default."
+          }
+        </span>
+      }
+      :removed_unneeded(value, group) => {
+        <Icon name={icons.minus}/>
+        <span>
+          <b>"{@verb} "</b><Chip setting={setting} value={value}/>
+          " from "<Pinnable setting={setting} groups={[group]} ending=","/>
+          "where no bottom-level group needs it."
+        </span>
+      }
+    }
+  </li>
+}
+
+// Names the groups whose value or override a step touches. In a preview, each name pins that value.
+view Pinnable(setting: Str, groups: [GroupId], ending: Str = "") {
+  for at, group in groups key group {
+    remaining = groups.size - 1 - at
+
+    // Punctuation is kept in with the button, or it could wrap to a line of its own.
+    <span class.unbroken={workspace.activity is not :tidied}>
+      if workspace.activity is :tidied {
+        {label_of(group)}
+      } else {
+        <PinButton setting={setting} group={group}/>
+      }
+      if remaining == 0 { {ending} } else if remaining > 1 { "," }
+    </span>
+    if remaining == 1 { " and " } else { " " }
   }
+}
+
+view PinButton(setting: Str, group: GroupId) {
+  claim never uses workspace.save except [tidying.pin]
+
+  <button
+    class="link pin"
+    aria-label="Pin {setting} at {label_of(group)}"
+    on.click={tidying.pin(setting, group)}
+  >
+    {label_of(group)}<Icon name={icons.pin}/>
+  </button>
 }
 
 table verb_for(step: Step, is_done: Bool) -> Str {

@@ -283,3 +283,76 @@ test "what the pins cost follows the branch, and the ticks that are shown" {
   expect not tab.is_visible("Tidy Proxy") and not tab.is_checked("Tidy Screen lock")
   expect tab.is_visible("1 more override would go without the pins.")
 }
+
+fn step_pin(setting: Str, group: Str) -> Text {
+  css("li:not(.caveat) [aria-label='Pin {setting} at {group}']")
+}
+
+test "a pin from the list keeps the preview and its ticks, and is all that's saved" {
+  set_time_limit(120s)
+  tab = open_tab("/")
+  tab.click("Tidy")
+  tab.click("Tidy Language")
+  tab.click(step_pin("Login banner", "Tokyo"))
+  expect tab.texts(css("h2")) == ["35 → 26 overrides"] and not tab.is_checked("Tidy Language")
+  expect steps_for(tab, "Login banner") == []
+  expect tab.is_visible("1 more override would go without the pins.")
+
+  tab.click("Cancel")
+  tab.reload()
+  expect totals(tab) == "22 groups · 35 overrides · 1 pin"
+  expect row(tab, "Tokyo")[4] == "Login banner: Staff only (inherited, pinned)"
+}
+
+test "the list offers a pin for each value that's removed, written or changed, until it's applied" {
+  tab = open_tab("/")
+  tab.click("Tidy")
+  expect tab.texts(css("[aria-label^='Pin Screen lock at']")) == [
+    "Europe", "Lisbon", "Finance", "Legal", "Robotics", "Europe", "Platform", "Europe", "Berlin",
+  ]
+  expect tab.texts(css("[aria-label^='Pin Login banner at']"))
+    == ["Tokyo", "Kiosks", "Retail", "Showroom", "Logistics", "Tokyo"]
+  tab.click("Pin Screen lock at Berlin")
+  expect tab.texts(css("h2")) == ["35 → 27 overrides"]
+  tab.click("Apply tidy")
+  expect tab.count(css(".report button")) == 0
+  tab.click("Undo tidy")
+  expect totals(tab) == "22 groups · 35 overrides · 1 pin"
+}
+
+test "a pin by the keys keeps the preview's branch, and the focus stays at its step" {
+  tab = open_tab("/")
+  tidy_branch(tab, "Berlin")
+  tab.press_in("Pin Time zone at Legal", "enter")
+  expect tab.is_visible("Tidy preview for the Berlin branch")
+  expect tab.texts(css("h2")) == ["35 → 31 overrides"]
+  tab.press("tab")
+  expect tab.is_focused(step_pin("Time zone", "Berlin"))
+}
+
+test "a double click pins one value, though another takes its place in the list" {
+  var org = Org(Tree(0, "Top"))
+  org.add_setting("Proxy", "auto")
+  org.set_pin("Proxy", 0, true)
+  for id in 1..=3 {
+    org.add_group(id, 0, "Team {id}")
+    org.set("Proxy", id, :text("auto"))
+  }
+
+  tab = open_with(org)
+  tab.click("Tidy")
+  tab.double_click("Pin Proxy at Team 1")
+  expect saved_org(tab).settings[0].pins == Set.of([0, 1])
+}
+
+test "a pin from another tab's preview closes this one, and the next tidy keeps it" {
+  set_time_limit(120s)
+  (first, second) = (open_tab("/"), open_tab("/"))
+  first.click("Tidy")
+  second.click("Tidy")
+  second.click("Pin Proxy at Sales")
+  expect second.is_visible("Apply tidy") and not first.is_visible("Apply tidy")
+  first.click("Tidy")
+  first.click("Apply tidy")
+  expect totals(second) == "22 groups · 24 overrides · 1 pin"
+}

@@ -1,4 +1,4 @@
-// The steps of a tidy: preview it, leave some settings out, and apply it.
+// The steps of a tidy: preview it, leave some settings out, pin some values, and apply it.
 import ./rules/org { Org }
 import ./rules/report { Report }
 import ./rules/tidy { keeps_bottom_values, kept_by_pins, respects_pins, stays_in_branch, tidied }
@@ -40,6 +40,20 @@ pub fn include(setting: Str, is_included: Bool) {
 
   @skipped.retain(name => name != setting)
   if not is_included { @skipped.push(setting) }
+}
+
+// Pins a value as it stands before the tidy. Unlike other changes, this leaves the preview open.
+pub fn pin(setting: Str, group: GroupId) {
+  claim before workspace.set_pin(name, id, is_pinned) {
+    name == setting and id == group and is_pinned
+  }
+
+  claim identical(workspace.activity, old workspace.activity) and @skipped == old @skipped
+  claim never uses workspace.save except [workspace.set_pin]
+
+  preview = copy workspace.activity
+  workspace.set_pin(setting, group, true)
+  workspace.begin(preview)
 }
 
 pub fn apply() {
