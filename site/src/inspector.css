@@ -1,6 +1,7 @@
 .actions { display: flex; flex-wrap: wrap; gap: 0.375rem; margin-top: 0.75rem; }
 .hint { flex: 1; margin: 0; color: var(--muted-foreground); font-size: 0.8125rem; }
 
+.pinned { display: block; color: var(--primary-text); font-size: 0.75rem; line-height: 0.75rem; }
 .value-actions { display: inline-flex; vertical-align: middle; }
 [aria-pressed="true"] :global(svg) { color: var(--primary-text); fill: currentColor; }
 

@@ -63,10 +63,12 @@ view Actions(id: GroupId) {
     <button class="small" on.click={workspace.begin(:tidying(id))}>
       <Icon name={icons.sparkles}/>"Tidy branch"
     </button>
-    <button class="small ghost" on.click={workspace.open_form(:rename(id))}>"Rename"</button>
-    <button class="small ghost" disabled={@is_top} on.click={workspace.open_form(:delete(id))}>
-      "Delete"
-    </button>
+    <span>
+      <button class="small ghost" on.click={workspace.open_form(:rename(id))}>"Rename"</button>
+      <button class="small ghost" disabled={@is_top} on.click={workspace.open_form(:delete(id))}>
+        "Delete"
+      </button>
+    </span>
   </div>
 }
 
@@ -75,7 +77,7 @@ view Values(id: GroupId) {
     data_table.column("setting", "Setting", sortable: false),
     data_table.column("value", "Value", sortable: false, has_data: false),
     data_table.column("source", "Comes from", sortable: false, has_data: false),
-    data_table.actions_column("Pin or change"),
+    data_table.actions_column("Pin or change", width: 80),
   ]
   live rows = workspace.org.settings.map(setting => ValueRow { setting: setting.name })
   live table = data_table.table(@rows, row => row.setting, @columns, is_paged: false)
@@ -105,7 +107,7 @@ view Values(id: GroupId) {
         />
         "source" => <span class.muted={not is_own}>
           {provenance.describe_source(workspace.org.tree, setting, id)}
-          if setting.pins.has(id) { ", pinned" }
+          if setting.pins.has(id) { <span class="pinned">"pinned"</span> }
         </span>
         else => <span class="value-actions">
           <PinToggle id={id} setting={setting.name} is_pinned={setting.pins.has(id)}/>

@@ -40,10 +40,10 @@ test "a pin shows in the outline, the details and the totals, and outlasts a rel
   tab = open_tab("/")
   for setting in ["Time zone", "Proxy", "Screen lock"] { toggle_pin(tab, "Platform", setting) }
   expect values(tab)[..4] == [
-    "Time zone Central Austin, pinned",
+    "Time zone Central Austin pinned",
     "Language English Default",
-    "Proxy empty Set here, pinned",
-    "Screen lock 15 min Set here, pinned",
+    "Proxy empty Set here pinned",
+    "Screen lock 15 min Set here pinned",
   ]
 
   tab.reload()
@@ -67,7 +67,7 @@ test "the keys pin and unpin, and each can be undone" {
   tab.press("space")
   expect totals(tab) == "22 groups · 35 overrides"
   tab.press("ctrl+z")
-  expect values(tab)[2] == "Proxy hq.proxy Set here, pinned"
+  expect values(tab)[2] == "Proxy hq.proxy Set here pinned"
   tab.press("ctrl+z")
   expect values(tab)[2] == "Proxy hq.proxy Set here" and tab.is_disabled("Undo")
 }
