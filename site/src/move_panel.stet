@@ -24,7 +24,7 @@ pub view MovePanel(plan: Plan) {
       <Option
         carries={false}
         label="Inherit the new values"
-        hint="It takes what its new parent hands down."
+        hint="It takes what its new parent hands down, except at pins."
       />
       <Option
         carries={true}
@@ -32,6 +32,16 @@ pub view MovePanel(plan: Plan) {
         hint="It gets an override for each value that it would lose."
       />
     </div>
+    for written in mover.pin_overrides {
+      <p class="pin-override">
+        <Icon name={icons.pin}/>
+        <span>
+          "To keep the pinned {written.setting}, "
+          <Chip setting={written.setting} value={written.value} kind={:written}/>
+          " would be written at {labels_of(written.groups)}."
+        </span>
+      </p>
+    }
     if not mover.effects.is_empty() { <Effects/> }
   </div>
   <footer class="panel-buttons">

@@ -1,5 +1,5 @@
 import test_tabs { BrowserTab, css, open_tab }
-import ./steps { row, select, set_value, totals, values }
+import ./steps { row, select, set_value, toggle_pin, totals, values }
 
 with test_tabs
 
@@ -83,4 +83,55 @@ test "an undo in the middle of a move ends the move" {
   plan_move(tab, "Austin", "Europe")
   tab.click("Undo")
   expect tab.texts(css("h2")) == ["Austin"]
+}
+
+test "a move that doesn't carry still keeps a pinned value, and lists only what changes" {
+  set_time_limit(120s)
+  tab = open_tab("/")
+  toggle_pin(tab, "Finance", "Proxy")
+  plan_move(tab, "Berlin", "Americas")
+  expect verdict(tab) == "8 values would change."
+  expect effects(tab)[1] == "Proxy 2 groups eu.proxy hq.proxy"
+  expect tab.texts(css(".pin-override"))
+    == ["To keep the pinned Proxy, eu.proxy would be written at Finance."]
+  expect row(tab, "Finance")[2] == "Proxy: eu.proxy (would be written, pinned)"
+
+  tab.click("Move")
+  expect totals(tab) == "22 groups · 36 overrides · 1 pin"
+  expect ["Berlin", "Finance", "Legal", "Robotics"].map(group => row(tab, group)[2]) == [
+    "Proxy: hq.proxy (inherited)",
+    "Proxy: eu.proxy (set here, pinned)",
+    "Proxy: hq.proxy (inherited)",
+    "Proxy: empty (set here)",
+  ]
+}
+
+test "one override keeps the pinned values below it too" {
+  set_time_limit(120s)
+  tab = open_tab("/")
+  for group in ["Finance", "Berlin"] { toggle_pin(tab, group, "Proxy") }
+  plan_move(tab, "Berlin", "Americas")
+  expect verdict(tab) == "6 values would change." and effects(tab).size == 3
+  expect tab.texts(css(".pin-override"))
+    == ["To keep the pinned Proxy, eu.proxy would be written at Berlin."]
+
+  tab.click("Move")
+  expect ["Berlin", "Finance", "Legal"].map(group => row(tab, group)[2]) == [
+    "Proxy: eu.proxy (set here, pinned)",
+    "Proxy: eu.proxy (inherited, pinned)",
+    "Proxy: eu.proxy (inherited)",
+  ]
+}
+
+test "pins make no difference to a move that carries its values, or to its preview" {
+  set_time_limit(120s)
+  tab = open_tab("/")
+  for group in ["Finance", "Berlin"] { toggle_pin(tab, group, "Proxy") }
+  plan_move(tab, "Berlin", "Americas")
+  tab.click("Carry the old values")
+  expect verdict(tab) == "No value changes. It takes 4 overrides."
+  expect effects(tab)[1] == "Proxy 3 groups eu.proxy eu.proxy"
+    and tab.count(css(".pin-override")) == 0
+  tab.click("Move")
+  expect totals(tab) == "22 groups · 39 overrides · 2 pins"
 }

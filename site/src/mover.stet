@@ -1,7 +1,7 @@
 // The steps of a move: pick a group, aim it at a new parent, choose whether it carries its values,
 // and make it.
 import widgets/toasts
-import ./rules/moving { Effect }
+import ./rules/moving { Effect, PinOverride }
 import ./rules/tree { GroupId, Move, is_moved }
 import ./workspace { Plan, name_of }
 
@@ -10,8 +10,14 @@ pub live plan: Plan? = if workspace.activity is :moving(planned) { planned } els
 // This is none until the plan has a parent that's both possible and new.
 pub live move: Move? = move_for(try @plan)
 
-pub live effects: List<Effect> = if @move is some(move) {
-  moving.effects(workspace.org, move)
+pub live effects: List<Effect> = match @move {
+  some(move) if @carries => moving.averted_effects(workspace.org, move)
+  some(move) => moving.effects(workspace.org, move)
+  none => []
+}
+
+pub live pin_overrides: List<PinOverride> = if @move is some(move) and not @carries {
+  moving.pin_overrides(workspace.org, move)
 } else {
   []
 }
@@ -62,10 +68,13 @@ pub fn finish() {
     workspace.activity is :moving(plan)
       and plan.parent is some(parent)
       and is_moved(workspace.org.tree, next.tree, Move { group: plan.group, parent })
+      and moving.keeps_all_pins(workspace.org, next)
       and if plan.carries {
         moving.keeps_all_values(workspace.org, next)
       } else {
-        identical(next.settings, workspace.org.settings)
+        every at, setting in workspace.org.settings {
+          moving.only_writes_for_pins(workspace.org.tree, setting, next.tree, next.settings[at])
+        }
       }
   }
 

@@ -42,14 +42,22 @@ fn group_under_pointer() -> GroupId? {
   (try row.get_attribute("data-group")).to_int()
 }
 
-// A move that would change a value waits in the panel to be confirmed.
+// A move that would change a value, or needs an override for a pin, waits to be confirmed.
 fn put_down() {
   claim before workspace.change_to(next) { moving.keeps_all_values(workspace.org, next) }
+  claim before workspace.change_to(next) {
+    mover.carries or every at, setting in workspace.org.settings {
+      every id: GroupId {
+        next.settings[at].overrides.get(id) == setting.overrides.get(id)
+      }
+    }
+  }
+
   claim never uses workspace.save except [mover.finish]
 
   if mover.move is none {
     workspace.browse()
-  } else if mover.changed_count == 0 {
+  } else if mover.changed_count == 0 and mover.pin_overrides.is_empty() {
     mover.finish()
   } else {
     Window.focus("finish-move")
@@ -71,7 +79,7 @@ pub view DragLabel() {
     <b>
       {name_of(plan.group)} if mover.move is some(move) { " → {name_of(move.parent)}" }
     </b>
-    if not mover.effects.is_empty() {
+    if not (mover.effects.is_empty() and mover.pin_overrides.is_empty()) {
       <small>
         <kbd>"Shift"</kbd>
         if plan.carries { " to inherit instead" } else { " to carry its values" }

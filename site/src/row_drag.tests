@@ -1,5 +1,5 @@
 import test_tabs { BrowserTab, css, open_blank_tab, open_tab, wait }
-import ./steps { group_names, name_cell, row, set_value, totals, values }
+import ./steps { group_names, name_cell, row, set_value, toggle_pin, totals, values }
 
 with test_tabs
 
@@ -121,4 +121,30 @@ test "a group that goes between the press and the drag isn't lifted" {
   tab.press("ctrl+z")
   drag_over(tab, "Tokyo")
   expect tab.count(css(".drag-label")) == 0 and tab.texts(css("h2")) == ["Northwind"]
+}
+
+test "a drop that needs an override for a pin waits, though no value would change" {
+  set_time_limit(120s)
+  tab = open_tab("/")
+  toggle_pin(tab, "Platform", "Time zone")
+  hold(tab, "Platform", "Montréal")
+  tab.pointer_up()
+  expect tab.is_visible("No value changes.") and totals(tab) == "22 groups · 35 overrides · 1 pin"
+  expect tab.texts(css(".pin-override"))
+    == ["To keep the pinned Time zone, Central would be written at Platform."]
+
+  tab.click("Move")
+  expect totals(tab) == "22 groups · 36 overrides · 1 pin"
+  tab.click("Undo")
+  expect ancestors(tab) == ["Northwind", "Americas", "Austin"]
+  expect values(tab)[0] == "Time zone Central Austin pinned"
+}
+
+test "a drop needn't wait for a pin that needs no override" {
+  tab = open_tab("/")
+  toggle_pin(tab, "Support", "Proxy")
+  hold(tab, "Support", "Montréal")
+  tab.pointer_up()
+  expect ancestors(tab) == ["Northwind", "Americas", "Montréal"]
+  expect values(tab)[2] == "Proxy hq.proxy Northwind pinned"
 }

@@ -6,39 +6,75 @@ import ./tree { GroupId, Move, Name, Tree, is_moved }
 // A move that doesn't carry its values changes this setting for these groups.
 pub data Effect { key setting: Name, before: Value, after: Value, groups: List<GroupId> }
 
+// Such a move writes this override at these groups, to keep their pinned values.
+pub data PinOverride { key setting: Name, value: Value, groups: List<GroupId> }
+
 pub fn effects(org: Org, move: Move) -> List<Effect> {
   require org.tree.allows(move)
-  spec moved = org.tree.moved(move)
+  claim if inheriting(org, move) returns next { lists_changes(result, org, next) }
 
-  // Every value that would change is listed.
-  claim every setting in org.settings {
+  effects_between(org, inheriting(org, move), move)
+}
+
+// What a move that carries its values keeps from changing, whether or not it's pinned.
+pub fn averted_effects(org: Org, move: Move) -> List<Effect> {
+  require org.tree.allows(move)
+  claim if org.tree.moved(move) returns moved and Org(moved, org.settings) returns bare {
+    lists_changes(result, org, bare)
+  }
+
+  effects_between(org, Org(org.tree.moved(move), org.settings), move)
+}
+
+// Every value that changes is listed, all that's listed is true, and no setting is listed twice.
+pub spec fn lists_changes(listed: [Effect], org: Org, next: Org) -> Bool {
+  is_complete = every at, setting in org.settings {
     every id, _ in org.tree.groups {
-      effective(moved, setting, id) == effective(org.tree, setting, id)
-        or any effect in result { effect.setting == setting.name and effect.groups.has(id) }
+      effective(next.tree, next.settings[at], id) == effective(org.tree, setting, id)
+        or any effect in listed { effect.setting == setting.name and effect.groups.has(id) }
     }
   }
 
-  // All that's listed is true, and no setting is listed twice.
-  claim every effect in result {
-    any setting in org.settings { describes(effect, setting, org.tree, moved) }
+  is_true = every effect in listed {
+    any at, setting in org.settings {
+      describes(effect, org.tree, setting, next.tree, next.settings[at])
+    }
   }
 
-  claim result.all_distinct(effect => effect.setting)
+  is_complete and is_true and listed.all_distinct(effect => effect.setting)
+}
 
-  new_tree = org.tree.moved(move)
+fn effects_between(org: Org, next: Org, move: Move) -> List<Effect> {
+  proved require is_moved(org.tree, next.tree, move) and next.settings.size == org.settings.size
+  proved require every at, setting in org.settings {
+    only_adds_old_values(org.tree, setting, next.settings[at])
+  }
+
+  claim lists_changes(result, org, next)
+
   var found = List<Effect>()
   for at, setting in org.settings {
     invariant every effect in found {
-      any done in 0..at { describes(effect, org.settings[done], org.tree, new_tree) }
+      any done in 0..at {
+        describes(effect, org.tree, org.settings[done], next.tree, next.settings[done])
+      }
     }
 
-    if effect_on(setting, org.tree, new_tree, move) is some(effect) { found.push(effect) }
+    if effect_on(org.tree, setting, next.tree, next.settings[at], move) is some(effect) {
+      found.push(effect)
+    }
   }
 
   found
 }
 
-pub spec fn describes(effect: Effect, setting: Setting, tree: Tree, new_tree: Tree) -> Bool {
+pub spec fn describes(
+  effect: Effect,
+  tree: Tree,
+  setting: Setting,
+  new_tree: Tree,
+  kept: Setting,
+) -> Bool {
   effect.setting == setting.name
     and effect.before != effect.after
     and not effect.groups.is_empty()
@@ -46,45 +82,89 @@ pub spec fn describes(effect: Effect, setting: Setting, tree: Tree, new_tree: Tr
     and every id in effect.groups {
       tree.has(id)
         and effective(tree, setting, id) == effect.before
-        and effective(new_tree, setting, id) == effect.after
+        and effective(new_tree, kept, id) == effect.after
     }
 }
 
-fn effect_on(setting: Setting, tree: Tree, new_tree: Tree, move: Move) -> Effect? {
-  proved require is_moved(tree, new_tree, move)
+fn effect_on(tree: Tree, setting: Setting, new_tree: Tree, kept: Setting, move: Move) -> Effect? {
+  proved require is_moved(tree, new_tree, move) and only_adds_old_values(tree, setting, kept)
 
   // The preview leaves out no change, and shows none that won't happen.
   claim every id, _ in tree.groups {
     if result is some(effect) and effect.groups.has(id) {
       effective(tree, setting, id) == effect.before
-        and effective(new_tree, setting, id) == effect.after
+        and effective(new_tree, kept, id) == effect.after
     } else {
-      effective(new_tree, setting, id) == effective(tree, setting, id)
+      effective(new_tree, kept, id) == effective(tree, setting, id)
     }
   } by {
-    changes_with_the_moved_group(setting, tree, new_tree, move, id)
+    changes_with_the_moved_group(setting, kept, tree, new_tree, move, id)
   }
 
-  claim if result is some(effect) { describes(effect, setting, tree, new_tree) }
+  claim if result is some(effect) { describes(effect, tree, setting, new_tree, kept) }
 
   before = setting.value(tree, move.group)
-  after = setting.value(new_tree, move.group)
+  after = kept.value(new_tree, move.group)
   if before == after { return none }
-  groups = tree.groups.keys().filter(id => setting.value(tree, id) != setting.value(new_tree, id))
+  groups = tree.groups.keys().filter(id => setting.value(tree, id) != kept.value(new_tree, id))
   Effect { setting: setting.name, before, after, groups }
 }
 
-// The group takes whatever its new parent hands down.
-pub fn inheriting(org: Org, move: Move) -> Org {
+pub fn pin_overrides(org: Org, move: Move) -> List<PinOverride> {
   require org.tree.allows(move)
-  claim identical(result.settings, org.settings) and is_moved(org.tree, result.tree, move)
 
-  // The page makes a drop without asking if its preview lists no group.
-  claim if effects(org, move) returns listed and listed.sum(effect => effect.groups.size) == 0 {
-    keeps_all_values(org, result)
+  // Every override that would be written is listed.
+  claim if inheriting(org, move) returns next {
+    every at, setting in org.settings {
+      every id: GroupId {
+        next.settings[at].overrides.get(id) == setting.overrides.get(id)
+          or any written in result { written.setting == setting.name and written.groups.has(id) }
+      }
+    }
   }
 
-  Org(org.tree.moved(move), org.settings)
+  moved = inheriting(org, move)
+  var found = List<PinOverride>()
+  for at, setting in org.settings {
+    kept = moved.settings[at]
+    groups = setting.pins.keys().filter(id => kept.overrides.get(id) != setting.overrides.get(id))
+    if groups.is_empty() { continue }
+    found.push(PinOverride {
+      setting: setting.name,
+      value: setting.value(org.tree, move.group),
+      groups,
+    })
+  }
+
+  found
+}
+
+// The group takes whatever its new parent hands down, except where that would change a pinned
+// value.
+pub fn inheriting(org: Org, move: Move) -> Org {
+  require org.tree.allows(move)
+  claim is_moved(org.tree, result.tree, move) and keeps_all_pins(org, result)
+  claim every at, setting in org.settings {
+    only_writes_for_pins(org.tree, setting, result.tree, result.settings[at])
+  }
+
+  tree = org.tree.moved(move)
+  Org(tree, org.settings.map(setting => with_pins_kept(setting, org.tree, tree)))
+}
+
+fn with_pins_kept(setting: Setting, tree: Tree, new_tree: Tree) -> Setting {
+  claim keeps_pins(tree, setting, new_tree, result)
+  claim only_writes_for_pins(tree, setting, new_tree, result)
+
+  // It works downwards, since one override may keep the pinned values below it too.
+  pins = setting.pins.keys().sorted_by(id => new_tree.depth(id))
+  var kept = setting
+  for id in pins {
+    value = setting.value(tree, id)
+    if kept.value(new_tree, id) != value { kept.overrides[id] = value }
+  }
+
+  kept
 }
 
 // The group gets an override for each value that it would otherwise lose.
@@ -93,7 +173,7 @@ pub fn carrying(org: Org, move: Move) -> Org {
   claim is_moved(org.tree, result.tree, move)
 
   // No setting changes for any group, at any level, inside or outside the branch that moved.
-  claim keeps_all_values(org, result)
+  claim keeps_all_values(org, result) and keeps_all_pins(org, result)
 
   // Every override that was there stays, so an explicitly empty value never becomes inherited.
   claim every at, setting in org.settings { keeps_overrides(setting, result.settings[at]) }
@@ -111,7 +191,7 @@ pub fn carrying(org: Org, move: Move) -> Org {
 fn carried(setting: Setting, tree: Tree, new_tree: Tree, move: Move) -> Setting {
   proved require is_moved(tree, new_tree, move)
   claim keeps_values(tree, setting, new_tree, result) and keeps_overrides(setting, result)
-  claim differs_only_at(setting, result, move.group)
+  claim differs_only_at(setting, result, move.group) and identical(result.pins, setting.pins)
 
   var kept = setting
   value = setting.value(tree, move.group)
@@ -141,22 +221,73 @@ pub spec fn keeps_overrides(setting: Setting, kept: Setting) -> Bool {
   every id, own in setting.overrides { kept.overrides.get(id) == own }
 }
 
+pub spec fn keeps_all_pins(org: Org, next: Org) -> Bool {
+  next.settings.size == org.settings.size and every at, setting in org.settings {
+    keeps_pins(org.tree, setting, next.tree, next.settings[at])
+  }
+}
+
+// No pin is lost or gained, and no pinned value changes.
+pub spec fn keeps_pins(tree: Tree, setting: Setting, new_tree: Tree, kept: Setting) -> Bool {
+  identical(kept.pins, setting.pins) and every id in setting.pins {
+    effective(new_tree, kept, id) == effective(tree, setting, id)
+  }
+}
+
+pub spec fn only_writes_for_pins(
+  tree: Tree,
+  setting: Setting,
+  new_tree: Tree,
+  kept: Setting,
+) -> Bool {
+  kept.name == setting.name
+    and kept.default == setting.default
+    and every id: GroupId { is_written_if_needed(tree, setting, new_tree, kept, id) }
+}
+
+// A pinned group gets its old value just if it would inherit another. Any other is as it was.
+pub spec fn is_written_if_needed(
+  tree: Tree,
+  setting: Setting,
+  new_tree: Tree,
+  kept: Setting,
+  id: GroupId,
+) -> Bool {
+  was = effective(tree, setting, id)
+  above: Value = if new_tree.parent(id) is some(parent) {
+    effective(new_tree, kept, parent)
+  } else {
+    :text(kept.default)
+  }
+
+  is_needed = setting.pins.has(id) and not setting.overrides.has(id) and above != was
+  kept.overrides.get(id) == if is_needed { some(was) } else { setting.overrides.get(id) }
+}
+
+spec fn only_adds_old_values(tree: Tree, setting: Setting, kept: Setting) -> Bool {
+  kept.default == setting.default and every id: GroupId {
+    kept.overrides.get(id) == setting.overrides.get(id)
+      or kept.overrides.get(id) == effective(tree, setting, id)
+  }
+}
+
 proof fn changes_with_the_moved_group(
   setting: Setting,
+  kept: Setting,
   tree: Tree,
   new_tree: Tree,
   move: Move,
   id: GroupId,
 ) {
-  require is_moved(tree, new_tree, move)
+  require is_moved(tree, new_tree, move) and only_adds_old_values(tree, setting, kept)
   decreases tree.depth(id)
-  claim if effective(new_tree, setting, id) != effective(tree, setting, id) {
+  claim if effective(new_tree, kept, id) != effective(tree, setting, id) {
     effective(tree, setting, id) == effective(tree, setting, move.group)
-      and effective(new_tree, setting, id) == effective(new_tree, setting, move.group)
+      and effective(new_tree, kept, id) == effective(new_tree, kept, move.group)
   }
 
   if tree.parent(id) is some(parent) {
-    changes_with_the_moved_group(setting, tree, new_tree, move, parent)
+    changes_with_the_moved_group(setting, kept, tree, new_tree, move, parent)
   }
 }
 

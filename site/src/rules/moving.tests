@@ -1,8 +1,8 @@
-import ./fixtures { Seed, grow, setting_of, tree_of }
+import ./fixtures { Seed, grow, seeds_from, setting_of, tree_of, value_of }
 
 // The top has 1 and 2. Group 3 is under 1, and has 4 and 5.
-fn org_with(overrides: [(GroupId, Str)]) -> Org {
-  Org(tree_of([0, 0, 1, 3, 3]), [setting_of(overrides)])
+fn org_with(overrides: [(GroupId, Str)], pins: [GroupId] = []) -> Org {
+  Org(tree_of([0, 0, 1, 3, 3]), [setting_of(overrides, pins)])
 }
 
 const across = Move { group: 3, parent: 2 }
@@ -31,5 +31,43 @@ test "carrying writes one override for each effect" (seeds: List<Seed>, from: u8
   move = Move { group: Int(from) % tree.groups.size, parent: Int(to) % tree.groups.size }
   if not tree.allows(move) { return }
   org = Org(tree, [setting])
-  expect carrying(org, move).override_count() == org.override_count() + effects(org, move).size
+  expect carrying(org, move).override_count()
+    == org.override_count() + averted_effects(org, move).size
+}
+
+test "a pinned empty value is kept as an empty override, and only at the higher of two pins" {
+  org = org_with([(1, "")], pins: [4, 3])
+  expect inheriting(org, across).settings == [setting_of([(1, ""), (3, "")], pins: [3, 4])]
+  expect pin_overrides(org, across)
+    == [PinOverride { setting: "Proxy", value: :empty, groups: [3] }]
+  expect effects(org, across).is_empty()
+}
+
+test "a pinned default is kept too, while the groups around it change" {
+  org = org_with([(2, "b")], pins: [0, 4])
+  expect inheriting(org, across).settings == [setting_of([(2, "b"), (4, "d")], pins: [0, 4])]
+  expect effects(org, across)[0].groups == [3, 5]
+}
+
+// The ticket's rule, word for word.
+fn work_downwards(org: Org, new_tree: Tree, edit setting: Setting, id: GroupId) {
+  was = value_of(org.tree, org.settings[0], id)
+  if setting.pins.has(id) and value_of(new_tree, setting, id) != was { setting.set(id, was) }
+  for child in new_tree.children()[id] { work_downwards(org, new_tree, edit setting, child) }
+}
+
+test "a move writes what a plain model does, which is just what it lists" (seed: u64) {
+  set_time_limit(120s)
+  (tree, setting) = grow(seeds_from(seed, 10))
+  org = Org(tree, [setting])
+  for move in List.filled_by(100, at => Move { group: at / 10, parent: at % 10 }) {
+    if not tree.allows(move) { continue }
+    var modeled = copy setting, listed = copy setting
+    work_downwards(org, tree.moved(move), edit modeled, move.group)
+    for written in pin_overrides(org, move) {
+      for id in written.groups { expect listed.overrides.put(id, written.value) is none }
+    }
+
+    expect inheriting(org, move).settings == [modeled] and listed == modeled
+  }
 }
