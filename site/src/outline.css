@@ -6,10 +6,15 @@
 
 .scroller { overflow: auto; scroll-padding-top: 2.75rem; }
 
+/* The columns grow evenly into the spare width, and each stops once its letters fit. If they all
+   fit, --letter grows, and so shares out the rest. */
 .sheet {
   --name: 12rem;
+  --names: calc(var(--name) + var(--deepest) * 1.125rem);
   --column: 7rem;
-  min-width: calc(var(--name) + var(--deepest) * 1.125rem + var(--columns) * var(--column));
+  --letter: max(0.4375rem, 100cqw / var(--all-letters));
+  container-type: inline-size;
+  min-width: calc(var(--names) + var(--columns) * var(--column));
   padding-bottom: 0.5rem;
 }
 
@@ -31,14 +36,16 @@
   position: sticky;
   z-index: 1;
   display: flex;
-  flex: 1;
+  flex: 1 1 calc(var(--names) - var(--indent));
   align-items: center;
   gap: 0.5rem;
+  box-sizing: border-box;
   min-width: 0;
+  max-width: calc(var(--name-letters) * var(--letter) - var(--indent));
   background: inherit;
 }
 
-.group-heading { left: 0; justify-content: space-between; padding-inline: 1rem 0.5rem; }
+.group-heading { --indent: 0px; left: 0; justify-content: space-between; padding-inline: 1rem 0.5rem; }
 .group-heading button { color: var(--primary-text); }
 .group-name { left: var(--indent); }
 .group-name.upper { font-weight: 600; }
@@ -53,13 +60,15 @@
 .cell {
   --value-wrap: nowrap;
   display: flex;
-  flex: none;
+  flex: 1 0 var(--column);
   align-items: center;
   box-sizing: border-box;
-  width: var(--column);
+  min-width: 0;
+  max-width: calc(var(--letters) * var(--letter));
   padding-inline: 0.25rem;
 }
 
+.cell > :global(.value) { min-width: 0; }
 .pin-mark { display: flex; flex: none; color: var(--primary-text); }
 .pin-mark :global(svg) { width: 0.875rem; height: 0.875rem; fill: currentColor; }
 

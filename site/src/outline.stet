@@ -9,7 +9,10 @@ import ./preview
 import ./row_drag
 import ./rules/grid
 import ./rules/tree { GroupId, Tree }
+import ./rules/widths { Widths }
 import ./workspace
+
+live widths = Widths(workspace.org)
 
 pub view Outline() {
   live content = outline_of(workspace.org.tree)
@@ -40,7 +43,13 @@ pub view Outline() {
       class.grabbing={row_drag.is_active}
       on.touchmove={if row_drag.is_active { event.prevent_default() }}
     >
-      <div class="sheet" style.--columns={workspace.org.settings.size} style.--deepest={@deepest}>
+      <div
+        class="sheet"
+        style.--columns={workspace.org.settings.size}
+        style.--deepest={@deepest}
+        style.--name-letters={@widths.names}
+        style.--all-letters={@widths.total()}
+      >
         <Headings/>
         <tree_view.Rows tree={@rows} label="Groups" class="groups">
           view row(it) {
@@ -65,9 +74,10 @@ view Headings() {
         <Icon name={icons.plus}/>"Setting"
       </button>
     </span>
-    for setting in workspace.org.settings {
+    for at, setting in workspace.org.settings {
       <button
         class="plain cell"
+        style.--letters={@widths.values[at]}
         aria-label="Edit the {setting.name} setting"
         data-tip="{setting.name} defaults to {setting.default}. Click to edit."
         on.click={workspace.open_form(:setting(setting.name))}
@@ -97,9 +107,10 @@ view GroupRow(rows: tree_view.tree, row: tree_view.Row) {
 }
 
 view Cells(id: GroupId) {
-  for cell in grid.cells(workspace.org, preview.org, id) {
+  for at, cell in grid.cells(workspace.org, preview.org, id) {
     <span
       class="cell"
+      style.--letters={@widths.values[at]}
       role="presentation"
       on.click={workspace.trace_setting(cell.setting)}
       on.dblclick={if mover.plan is none { workspace.open_form(:value(id, cell.setting)) }}

@@ -1,5 +1,6 @@
 import test_tabs { css, open_tab }
 import ./rules/org { Org }
+import ./rules/sample
 import ./steps { group_names, open_with, row, totals }
 
 with test_tabs
@@ -31,4 +32,38 @@ test "a name or a value keeps to its own row, whatever its text" {
   row_height = tab.bounding_box(css("[role=treeitem]")).height
   boxes = tab.bounding_boxes(css(".sheet .clipped, .sheet .value"))
   expect boxes.size == 3 and boxes.all(box => box.height <= row_height)
+}
+
+test "the spare width goes to a column that needs it, and cells stay under their headings" {
+  set_time_limit(120s)
+  (proxy, window) = ("https://proxy.eu.example.com:8080", each(1440, 1520, 2400))
+  var org = sample.northwind()
+  org.set("Proxy", 4, :text(proxy))
+  org.set_pin("Proxy", 4, true)
+  tab = open_with(org)
+  tab.resize(window, 900)
+  expect not tab.overflows_horizontally(css(".sheet [title='{proxy}']"))
+  expect not tab.overflows_horizontally(css(".scroller"))
+
+  headings = tab.bounding_boxes(css(".headings .cell"))
+  expect (headings[4].x + headings[4].width - tab.bounding_box(css(".sheet")).width).abs() < 1.0
+  for at, cell in tab.bounding_boxes(css("[role=treeitem] .cell")) {
+    expect (cell.x - headings[at % 5].x).abs() < 1.0
+  }
+
+  tab.resize(1000, 900)
+  expect tab.overflows_horizontally(css(".sheet [title='{proxy}']"))
+
+  // A value that's cut short still leaves room for its pin.
+  pin = tab.bounding_box(css(".cell .pin-mark"))
+  pinned = tab.bounding_box(css(".cell:has(.pin-mark)"))
+  expect pin.x + pin.width <= pinned.x + pinned.width
+}
+
+test "a long name still gets the width that the values don't need" {
+  var org = sample.northwind()
+  org.rename_group(4, "Platform and developer infrastructure")
+  tab = open_with(org)
+  tab.resize(1440, 900)
+  expect not tab.overflows_horizontally(css("[data-group='4'] .clipped"))
 }

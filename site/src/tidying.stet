@@ -10,8 +10,12 @@ data Applied { outcome: Org, reports: List<Report>, revision: Int }
 pub var skipped = List<Text>()
 var last_applied: Applied? = none
 
-pub live branch: GroupId =
-  if workspace.activity is :tidying(chosen) { chosen } else { workspace.org.tree.top }
+pub live branch: GroupId = if workspace.activity is :tidying(chosen) {
+  chosen
+} else {
+  workspace.org.tree.top
+}
+
 pub live covers_everything = @branch == workspace.org.tree.top
 
 live fully_tidy = tidied(workspace.org, workspace.org.tree.top)
@@ -19,7 +23,12 @@ live all_ticked = if @covers_everything { @fully_tidy } else { tidied(workspace.
 
 pub live spare_count = workspace.org.override_count() - @fully_tidy.override_count()
 pub live proposals = report.reports(workspace.org, @all_ticked)
-pub live outcome = if @skipped.is_empty() { @all_ticked } else { tidied(workspace.org, @branch, @skipped) }
+
+pub live outcome = if @skipped.is_empty() {
+  @all_ticked
+} else {
+  tidied(workspace.org, @branch, @skipped)
+}
 
 // A setting that was unticked earlier may have no steps now, and so no box that shows it.
 live unticked = @skipped.filter(name => @proposals.any(proposal => proposal.setting == name))
