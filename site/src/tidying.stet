@@ -57,12 +57,12 @@ pub fn pin(setting: Str, group: GroupId) {
     name == setting and id == group and is_pinned
   }
 
-  claim identical(workspace.activity, old workspace.activity) and @skipped == old @skipped
+  claim if old workspace.activity is :tidying(chosen) { workspace.activity == :tidying(chosen) }
   claim never uses workspace.save except [workspace.set_pin]
 
-  preview = copy workspace.activity
+  previewed = @branch
   workspace.set_pin(setting, group, true)
-  workspace.begin(preview)
+  workspace.begin(:tidying(previewed))
 }
 
 pub fn apply() {

@@ -13,6 +13,11 @@ pub fn effects(org: Org, move: Move) -> List<Effect> {
   require org.tree.allows(move)
   claim if inheriting(org, move) returns next { lists_changes(result, org, next) }
 
+  // The page says that no value changes if its preview lists no group.
+  claim if inheriting(org, move) returns next and result.sum(effect => effect.groups.size) == 0 {
+    keeps_all_values(org, next)
+  }
+
   effects_between(org, inheriting(org, move), move)
 }
 
@@ -112,31 +117,73 @@ fn effect_on(tree: Tree, setting: Setting, new_tree: Tree, kept: Setting, move: 
 
 pub fn pin_overrides(org: Org, move: Move) -> List<PinOverride> {
   require org.tree.allows(move)
-
-  // Every override that would be written is listed.
-  claim if inheriting(org, move) returns next {
-    every at, setting in org.settings {
-      every id: GroupId {
-        next.settings[at].overrides.get(id) == setting.overrides.get(id)
-          or any written in result { written.setting == setting.name and written.groups.has(id) }
-      }
-    }
-  }
+  claim if inheriting(org, move) returns next { lists_overrides(result, org, next) }
 
   moved = inheriting(org, move)
   var found = List<PinOverride>()
   for at, setting in org.settings {
-    kept = moved.settings[at]
-    groups = setting.pins.keys().filter(id => kept.overrides.get(id) != setting.overrides.get(id))
-    if groups.is_empty() { continue }
-    found.push(PinOverride {
-      setting: setting.name,
-      value: setting.value(org.tree, move.group),
-      groups,
-    })
+    invariant every done in 0..at {
+      has_all_written(found, org.settings[done], moved.settings[done])
+    }
+
+    invariant every listed in found {
+      any done in 0..at { is_written(listed, org.settings[done], moved.settings[done]) }
+    }
+
+    if pin_override(org.tree, setting, moved.tree, moved.settings[at], move) is some(written) {
+      found.push(written)
+    }
   }
 
   found
+}
+
+// Every override that's written is listed, and all that's listed is written.
+pub spec fn lists_overrides(listed: [PinOverride], org: Org, next: Org) -> Bool {
+  (every at, setting in org.settings { has_all_written(listed, setting, next.settings[at]) })
+    and every written in listed {
+      any at, setting in org.settings { is_written(written, setting, next.settings[at]) }
+    }
+}
+
+pub spec fn has_all_written(listed: [PinOverride], setting: Setting, kept: Setting) -> Bool {
+  every id: GroupId {
+    kept.overrides.get(id) == setting.overrides.get(id)
+      or any written in listed { written.setting == setting.name and written.groups.has(id) }
+  }
+}
+
+pub spec fn is_written(written: PinOverride, setting: Setting, kept: Setting) -> Bool {
+  written.setting == setting.name and not written.groups.is_empty() and every id in written.groups {
+    not setting.overrides.has(id) and kept.overrides.get(id) == written.value
+  }
+}
+
+fn pin_override(
+  tree: Tree,
+  setting: Setting,
+  new_tree: Tree,
+  kept: Setting,
+  move: Move,
+) -> PinOverride? {
+  proved require is_moved(tree, new_tree, move)
+    and only_writes_for_pins(tree, setting, new_tree, kept)
+  claim if result is some(written) { is_written(written, setting, kept) }
+  claim every id: GroupId {
+    kept.overrides.get(id) == setting.overrides.get(id)
+      or (result is some(written) and written.groups.has(id))
+  }
+
+  groups = setting.pins.keys().filter(id => kept.overrides.get(id) != setting.overrides.get(id))
+  if groups.is_empty() { return none }
+
+  // They all used to inherit through the moved group, so they all get its old value.
+  value = setting.value(tree, move.group)
+  prove every id in groups { kept.overrides.get(id) == value } by {
+    changes_with_the_moved_group(setting, kept, tree, new_tree, move, tree.parent(id) else id)
+  }
+
+  PinOverride { setting: setting.name, value, groups }
 }
 
 // The group takes whatever its new parent hands down, except where that would change a pinned
@@ -159,9 +206,25 @@ fn with_pins_kept(setting: Setting, tree: Tree, new_tree: Tree) -> Setting {
   // It works downwards, since one override may keep the pinned values below it too.
   pins = setting.pins.keys().sorted_by(id => new_tree.depth(id))
   var kept = setting
-  for id in pins {
+  for at, id in pins {
+    invariant every done in 0..at {
+      is_written_if_needed(tree, setting, new_tree, kept, pins[done])
+    }
+
+    invariant every other: GroupId {
+      pins[..at].has(other) or kept.overrides.get(other) == setting.overrides.get(other)
+    }
+
+    spec earlier = kept
     value = setting.value(tree, id)
     if kept.value(new_tree, id) != value { kept.overrides[id] = value }
+    prove every other: GroupId {
+      if new_tree.depth(other) < new_tree.depth(id) {
+        effective(new_tree, kept, other) == effective(new_tree, earlier, other)
+      }
+    } by {
+      reaches_only_downwards(earlier, kept, new_tree, id, other)
+    }
   }
 
   kept
@@ -288,6 +351,24 @@ proof fn changes_with_the_moved_group(
 
   if tree.parent(id) is some(parent) {
     changes_with_the_moved_group(setting, kept, tree, new_tree, move, parent)
+  }
+}
+
+proof fn reaches_only_downwards(
+  setting: Setting,
+  edited: Setting,
+  tree: Tree,
+  group: GroupId,
+  id: GroupId,
+) {
+  require differs_only_at(setting, edited, group)
+  decreases tree.depth(id)
+  claim if tree.depth(id) < tree.depth(group) {
+    effective(tree, edited, id) == effective(tree, setting, id)
+  }
+
+  if tree.parent(id) is some(parent) {
+    reaches_only_downwards(setting, edited, tree, group, parent)
   }
 }
 

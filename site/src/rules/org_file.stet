@@ -256,6 +256,7 @@ fn grown_from(top: Entry, entries: [Entry]) -> Tree {
       invariant every done in below[..at] { tree.has(done.id) }
 
       tree.add(child.id, parent, child.name)
+      prove is_placed(child, tree) and any entry in entries { identical(entry, child) }
       waiting.push(child.id)
     }
   }

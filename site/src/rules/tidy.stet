@@ -100,11 +100,24 @@ fn tidied_setting(tree: Tree, setting: Setting, outside: Set<GroupId> = Set()) -
   }
 
   tidy = with_values(tree, setting, values, held)
+  prove every id, _ in tree.groups {
+    free.has(id) or values.get(id) == effective(tree, setting, id)
+  }
+
+  prove every id, _ in tree.groups {
+    if held.has(id) { is_untouched(tree, setting, tidy, id) }
+  }
+
   if tidy.overrides.size < setting.overrides.size { tidy } else { setting }
 }
 
 // The groups whose value may change. A held group that inherits needs its parent's value to stay.
 pub fn free_groups(tree: Tree, setting: Setting, held: Set<GroupId>) -> Set<GroupId> {
+  claim every id in result { not at_bottom(tree, id) and not held.has(id) }
+  claim every id in held {
+    if tree.parent(id) is some(parent) and result.has(parent) { setting.overrides.has(id) }
+  }
+
   relied_on =
     Set.of(held.filter_map(id => if setting.overrides.has(id) { none } else { tree.parent(id) }))
   tree.upper_groups().filter(id => not held.has(id) and not relied_on.has(id))
@@ -119,6 +132,13 @@ fn with_values(
 ) -> Setting {
   proved require every id, _ in tree.groups { values.has(id) }
   claim result.name == setting.name and result.default == setting.default
+  claim identical(result.pins, setting.pins)
+  claim every id: GroupId {
+    is_written = values.get(id) != handed_down(tree, setting, values, id)
+      or (held.has(id) and setting.overrides.has(id))
+    result.overrides.get(id) == if is_written { values.get(id) } else { none }
+  }
+
   claim every id, _ in tree.groups { effective(tree, result, id) == values[id] } by {
     differences_are_enough(tree, result, values, id)
   }
