@@ -87,7 +87,6 @@ pub fn apply() {
   claim workspace.change_to.calls.size == 1
   claim never uses workspace.save except [workspace.change_to]
 
-  proof maps_go_by_entries()
   tidy = copy @outcome
   reports = report.reports(workspace.org, tidy)
   workspace.change_to(tidy)

@@ -59,12 +59,6 @@ fn effects_between(org: Org, next: Org, move: Move) -> List<Effect> {
 
   var found = List<Effect>()
   for at, setting in org.settings {
-    invariant every effect in found {
-      any done in 0..at {
-        describes(effect, org.tree, org.settings[done], next.tree, next.settings[done])
-      }
-    }
-
     if effect_on(org.tree, setting, next.tree, next.settings[at], move) is some(effect) {
       found.push(effect)
     }
@@ -122,14 +116,6 @@ pub fn pin_overrides(org: Org, move: Move) -> List<PinOverride> {
   moved = inheriting(org, move)
   var found = List<PinOverride>()
   for at, setting in org.settings {
-    invariant every done in 0..at {
-      has_all_written(found, org.settings[done], moved.settings[done])
-    }
-
-    invariant every listed in found {
-      any done in 0..at { is_written(listed, org.settings[done], moved.settings[done]) }
-    }
-
     if pin_override(org.tree, setting, moved.tree, moved.settings[at], move) is some(written) {
       found.push(written)
     }

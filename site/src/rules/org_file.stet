@@ -101,7 +101,14 @@ fn entry_for(org: Org, id: GroupId) -> Entry {
   }
 
   var entry = Entry { id, parent: org.tree.parent(id), name: org.tree.name(id) }
-  for setting in org.settings {
+  for at, setting in org.settings {
+    invariant every other_at, other in org.settings {
+      spells(
+        entry.overrides.get(other.name),
+        if other_at < at { other.overrides.get(id) } else { none },
+      )
+    }
+
     match setting.overrides.get(id) {
       some(:text(text)) => entry.overrides[setting.name] = text
       some(:empty) => entry.overrides[setting.name] = ""
