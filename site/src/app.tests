@@ -4,7 +4,7 @@ import ./rules/org { Org }
 import ./rules/org_file
 import ./rules/setting { Value }
 import ./rules/tree { Tree }
-import ./steps { group_names, name_cell, totals }
+import ./steps { group_names, name_cell, open_with, select, totals }
 
 with test_tabs
 
@@ -49,6 +49,24 @@ test "a large organization scrolls under a drag, and can be tidied" {
   tab.click("Apply tidy")
   tab.click("Tidy")
   expect tab.is_visible("Nothing to tidy")
+}
+
+test "a large organization with many pins can be moved and tidied, and keeps them all" {
+  set_time_limit(120s)
+  var org = large_org()
+  for id in 0..1000 { org.set_pin("Setting {id % 12}", id, true) }
+  tab = open_with(org)
+  select(tab, "Group 11")
+  tab.click("Move…")
+  select(tab, "Group 12")
+  tab.click("Move")
+  for opener in ["Tidy branch", "Tidy"] {
+    tab.click(opener)
+    tab.click("Apply tidy")
+  }
+
+  tab.click("Tidy")
+  expect tab.is_visible("Nothing to tidy") and totals(tab).ends_with("· 1,000 pins")
 }
 
 test "random use doesn't break the page" {

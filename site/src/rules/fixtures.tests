@@ -52,13 +52,14 @@ pub fn seeds_from(seed: u64, count: Size) -> List<Seed> {
   })
 }
 
-// Builds a group for each seed, the first of which is the top.
-pub fn grow(seeds: [Seed]) -> (Tree, Setting) {
+// Builds a group for each seed, the first of which is the top. Pins leave a tidy less to do, so its
+// tests try each tree without them too.
+pub fn grow(seeds: [Seed], has_pins: Bool = true) -> (Tree, Setting) {
   var parents = List<GroupId>(), overrides = List<(GroupId, Str)>(), pins = List<GroupId>()
   for id, seed in seeds {
     if id > 0 { parents.push(Int(seed.parent) % id) }
     if seed.choice.text is some(text) { overrides.push((id, text)) }
-    if seed.is_pinned { pins.push(id) }
+    if has_pins and seed.is_pinned { pins.push(id) }
   }
 
   (tree_of(parents), setting_of(overrides, pins))

@@ -57,15 +57,14 @@ fn planned_score(tree: Tree, setting: Setting) -> Score {
 }
 
 test "no plan is better, even on a tie" (seed: u64) {
+  has_pins = each(false, true)
   for size in 1..=30 {
-    (tree, setting) = grow(seeds_from(seed, size))
-    for tried in [setting, Setting { ..setting, pins: Set() }] {
-      expect planned_score(tree, tried) == best_score(tree, tried)
-    }
+    (tree, setting) = grow(seeds_from(seed, size), has_pins)
+    expect planned_score(tree, setting) == best_score(tree, setting)
   }
 }
 
 test "a plan never has more overrides, even before tidy.stet checks it" (seeds: List<Seed>) {
-  (tree, setting) = grow(seeds)
+  (tree, setting) = grow(seeds, has_pins: each(false, true))
   expect planned_score(tree, setting).0 <= setting.overrides.size
 }

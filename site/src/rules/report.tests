@@ -28,7 +28,7 @@ test "a removal says why the override isn't needed" {
 }
 
 test "following the steps by hand gives the tidy overrides" (seeds: List<Seed>, pick: u8) {
-  (tree, before) = grow(seeds)
+  (tree, before) = grow(seeds, has_pins: each(false, true))
   branch = each(0, Int(pick) % tree.groups.size)
   after = tidied(Org(tree, [before]), branch).settings[0]
   var kept = copy before.overrides, written = Overrides()
@@ -58,7 +58,7 @@ test "each reason that a report gives is true, and it names every group that cha
   seeds: List<Seed>,
   pick: u8,
 ) {
-  (tree, before) = grow(seeds)
+  (tree, before) = grow(seeds, has_pins: each(false, true))
   org = Org(tree, [before])
   tidy = tidied(org, each(0, Int(pick) % tree.groups.size))
   after = tidy.settings[0]

@@ -84,11 +84,9 @@ fn fewest_by_search(
 
 test "no arrangement has fewer overrides" (seeds: [Seed; 7]) {
   set_time_limit(120s)
-  (tree, setting) = grow(seeds)
-  for tried in [setting, Setting { ..setting, pins: Set() }] {
-    expect fewest_by_search(tree, tried, setting_of([]), 0)
-      == tidied_setting(tree, tried).overrides.size
-  }
+  (tree, setting) = grow(seeds, has_pins: each(false, true))
+  expect fewest_by_search(tree, setting, setting_of([]), 0)
+    == tidied_setting(tree, setting).overrides.size
 }
 
 test "no arrangement of a branch has fewer overrides" (seed: u64) {
@@ -101,7 +99,7 @@ test "no arrangement of a branch has fewer overrides" (seed: u64) {
 }
 
 test "tidying twice does no more than tidying once" (seeds: List<Seed>, pick: u8) {
-  (tree, setting) = grow(seeds)
+  (tree, setting) = grow(seeds, has_pins: each(false, true))
   branch = each(0, Int(pick) % tree.groups.size)
   once = tidied(Org(tree, [setting]), branch)
   expect tidied(once, branch) == once
@@ -124,4 +122,12 @@ test "100,000 groups are tidied within the time limit, however wide and varied t
   var setting = setting_of([(0, "needed by nobody")])
   for id in 1..=100_000 { setting.set(id, :text("code {id % variety}")) }
   expect tidied_setting(tree, setting).overrides.size < setting.overrides.size
+}
+
+test "100,000 groups are tidied within the time limit, with many pins and in a branch" {
+  set_time_limit(120s)
+  tree = tree_of(List.filled_by(100_000, at => min(at, 1)))
+  var setting = setting_of([], List.filled_by(50_000, at => 2 + at * 2))
+  for id in 2..=100_000 { setting.set(id, :text("a")) }
+  expect tidied(Org(tree, [setting]), each(0, 1)).override_count() == 50_001
 }
