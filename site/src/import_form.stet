@@ -31,7 +31,9 @@ pub view ImportForm() {
     <p>
       "Every setting has a default. An override of "
       <code>`""`</code>
-      " is explicitly empty, and a setting that a group leaves out is inherited."
+      " is explicitly empty, and a setting that a group leaves out is inherited. A group's pins are listed as in "
+      <code>`"pinned": ["Proxy"]`</code>
+      "."
     </p>
     <code_view.Code text={example} title="example.json" line_numbers={false}/>
     <uploads.DropZone class="empty" on.files={for file in value { read_file(file) }}>
