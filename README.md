@@ -16,6 +16,7 @@ It's written in Stet, whose pages are experimental. It has only been tried in Ch
 - **Drag a row onto another** to move it there. The outline and the panel show what would change, and Shift switches between inheriting the new values and carrying the old ones. A move that doesn't carry still keeps each pinned value: working downwards, it writes the old value at each pin where it would change. A drop waits for you to choose if it needs such an override or changes a value, and is otherwise made at once. **Move…** does the same without dragging, and Escape cancels.
 - **Tidy** previews what it would lift, remove and add. Untick any setting to leave it alone, and then apply it. A pinned override stays where it is, and a pinned inherited value stays inherited, though perhaps from another level. The preview says how many more overrides would go without the pins. Press a group's name in its list to pin that value as it stands, and the tidy is planned again. Such a pin is saved at once, and outlasts Cancel.
 - **Tidy branch** does the same for just the selected group and everything inside it. Its preview still counts the whole organization's overrides.
+- **Download checklist,** in a tidy's preview or in the list of what it did, gives tidy-checklist.csv, for repeating the tidy in another system. It follows the branch, ticks and pins as they stand, changes and saves nothing, and is unavailable if there are no steps. Each override that's written, altered or removed has one row, with its Setting, its Group's whole path, and the group's own text Before and After, which is blank where it inherits. Settings come in the outline's order. Within each, writes and alterations come first, deepest group first, and then removals, highest group first, with ties in the outline's order. In that order, no bottom-level or pinned value changes, even part of the way through. The file is UTF-8 with a byte order mark, commas, CRLF and the usual quoting.
 - **Make it yours** by adding groups and settings, or by importing JSON from the folder menu, which also exports. In a file, a group with pins lists their settings, as in `"pinned": ["Proxy"]`. A name that's listed twice counts once, and an unknown one is refused. Click a column's heading to edit that setting. Ctrl+Z undoes up to 200 changes, until the page is reloaded or another tab makes a change.
 - **Every change is saved at once.** If the storage is full or has been cleared, or if saving would erase another tab's work, the tab keeps its work, says that it isn't saved, and asks before it closes. Two tabs' changes are never merged.
 
@@ -24,16 +25,19 @@ It's written in Stet, whose pages are experimental. It has only been tried in Ch
 - **A tidy may lift or remove an unpinned empty override,** like any other value. A bottom-level group that was empty stays empty, but may then inherit that from an explicitly empty override above it. So after the sample is tidied, giving Tokyo a login banner gives Kiosks one too, unless Kiosks' was pinned first.
 - **Each setting has a default, which can't be empty.** So a move always has a value to carry. A default isn't counted as an override, and a tidy never changes one.
 - **A tidy may replace an upper group's unpinned value.** It has to in order to lift anything, so it says where, and from what to what. A team that's added to one later inherits the new value. It may also add an override to the odd one out, if that saves more elsewhere. A bottom-level group is any that has no groups inside it.
+- **A value is pinned by the button beside its pencil,** or by pressing its group's name in a tidy's list.
+- **The count of what would go without the pins is for the same branch and ticks.** A setting with no steps has no tick, so it always counts.
+- **Each pin is a step of its own for Undo.** As with any Undo, taking one back closes the preview.
+- **The outline's spare width goes first to the columns with the longest texts.** If there's none to spare, a long value is still cut short, and pointing at it shows the rest.
 - **Two limits remain.** If two tabs save within a few milliseconds, one change can be lost. And if a save can't be read, the page says so, and the next change sets that text aside in the browser's storage, but the page has no way to download it.
 
 ## Where the brief was silent
 
 These are open to the owner to change.
 
-- The count of what would go without the pins is for the same branch and ticks. A setting with no steps has no tick, so it always counts.
-- Each pin is a step of its own for Undo. As with any Undo, taking one back closes the preview.
-- The outline's spare width goes first to the columns with the longest texts. If there's none to spare, a long value is still cut short, and pointing at it shows the rest.
-- There's one top group, which can't be moved or deleted. Groups with the same parent are listed by name, and may share one. A tidy's list tells namesakes apart by their parents, as in "Lisbon › Sales", so two with the same parent read alike.
+- In a checklist, an empty override has no text, so its Before or After is blank, as an inherited value's is. To keep the two distinct, a fifth column, Action, says what to do, as in "Write an empty override" or "Remove the override".
+- In a checklist, a text that a spreadsheet could run as a formula, such as `=A1`, `+01:00` or a line that starts with `- `, gets a `'` before that sign, which isn't part of the value. All other texts are written exactly. A spreadsheet may still show `007` as 7, unless its columns are imported as text.
+- There's one top group, which can't be moved or deleted. Groups with the same parent are listed by name, and may share one. A tidy's list tells namesakes apart by their parents, as in "Lisbon › Sales", so two with the same parent read alike, as they do in a checklist.
 - Spaces are trimmed from the ends of a text that's typed or edited. An imported text is kept exactly until then, and only an import can bring in a first line break. The forms refuse two settings whose names differ only in case, and an import accepts them.
 
 ## The rules, and how they're kept
