@@ -1,6 +1,5 @@
 // The outline has a row for each group, and a column for each setting.
 import icons { Icon }
-import extra/text_order
 import extra/tree_view
 import extra/viewers/trees
 import ./chip { Chip }
@@ -146,12 +145,9 @@ fn choose(id: GroupId) {
   workspace.browse()
 }
 
-// Groups with the same parent are listed by name.
 fn outline_of(tree: Tree) -> trees.Tree {
-  var ids = tree.groups.keys()
-  text_order.sort_by(edit ids, id => tree.name(id))
   trees.from_records(
-    ids,
+    tree.by_name(),
     id => trees.Item { id: "{id}", label: tree.name(id), starts_open: true },
     id => tree.parent(id).map(parent => "{parent}"),
   )

@@ -1,4 +1,5 @@
 // The outline of groups. It knows who is inside whom, and nothing about settings.
+import extra/text_order
 
 pub type GroupId = Int
 pub type Name = Text where not it.is_blank(), "can't be blank"
@@ -102,6 +103,26 @@ pub fn Tree.top_down(self) -> List<GroupId> {
   claim every id: GroupId { result.has(id) == @has(id) }
 
   @groups.keys().sorted_by(id => @depth(id))
+}
+
+// The outline lists groups with the same parent in this order.
+pub fn Tree.by_name(self) -> List<GroupId> {
+  var ids = @groups.keys()
+  text_order.sort_by(edit ids, id => @name(id))
+  ids
+}
+
+// How far down the outline each group is, when every branch is open.
+pub fn Tree.positions(self) -> Map<GroupId, Int> {
+  children = @by_name().group_by(id => @parent(id))
+  var positions = Map<GroupId, Int>()
+  var waiting: List<GroupId> = [@top]
+  while waiting.pop() is some(id) {
+    positions[id] = positions.size
+    if children.get(id) is some(below) { waiting.append(below.reversed()) }
+  }
+
+  positions
 }
 
 // What to call each group away from the outline. A name that's shared comes after its parent's

@@ -30,3 +30,13 @@ test "removing a group removes its branch, and a new id is still free" {
   expect acme().without(2).groups.keys() == [1, 3]
   expect acme().without(2).unused_id() == 4
 }
+
+test "the outline has each branch whole, and its groups in the order that people sort names" {
+  var tree = acme()
+  for (id, name) in [(6, "Site 10"), (7, "site 9"), (8, "Évry"), (9, "Boston")] {
+    tree.add(id, 2, name)
+  }
+
+  positions = tree.positions()
+  expect [1, 2, 4, 5, 9, 8, 7, 6, 3].map(id => positions[id]) == [0, 1, 2, 3, 4, 5, 6, 7, 8]
+}
