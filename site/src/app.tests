@@ -4,7 +4,7 @@ import ./rules/org { Org }
 import ./rules/org_file
 import ./rules/setting { Value }
 import ./rules/tree { Tree }
-import ./steps { group_names, name_cell, open_with, select, totals }
+import ./steps { group_names, name_cell, open_with, saved_org, select, totals }
 
 with test_tabs
 
@@ -67,6 +67,24 @@ test "a large organization with many pins can be moved and tidied, and keeps the
 
   tab.click("Tidy")
   expect tab.is_visible("Nothing to tidy") and totals(tab).ends_with("· 1,000 pins")
+}
+
+test "a large tidy's checklist has a row for each override that changed" {
+  set_time_limit(120s)
+  org = large_org()
+  tab = open_with(org)
+  tab.click("Tidy")
+  tab.click("Apply tidy")
+  tab.click("Download checklist")
+  tidy = saved_org(tab)
+  var changed = 0
+  for at, setting in org.settings {
+    changed += org.tree.groups.count(
+      (id, _) => setting.overrides.get(id) != tidy.settings[at].overrides.get(id)
+    )
+  }
+
+  expect changed > 0 and tab.downloads()[0].text().lines().size == 1 + changed
 }
 
 test "random use doesn't break the page" {

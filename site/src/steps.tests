@@ -44,3 +44,8 @@ pub fn toggle_pin(tab: BrowserTab, group: Str, setting: Str) {
   select(tab, group)
   tab.click("Pin {setting}")
 }
+
+pub fn tidy_branch(tab: BrowserTab, group: Str) {
+  select(tab, group)
+  tab.click("Tidy branch")
+}

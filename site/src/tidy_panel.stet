@@ -1,4 +1,5 @@
 // Lists what a tidy would do, and afterward what it did.
+import browser
 import icons { Icon }
 import ./cancel_button { CancelButton }
 import ./chip { Chip }
@@ -54,6 +55,7 @@ pub view TidyPreview() {
     }
   </div>
   <footer class="panel-buttons">
+    if not tidying.proposals.is_empty() { <ChecklistButton disabled={@after == @before}/> }
     <CancelButton label={if tidying.proposals.is_empty() { "Close" } else { "Cancel" }}/>
     if not tidying.proposals.is_empty() { <ApplyButton disabled={@after == @before}/> }
   </footer>
@@ -73,6 +75,14 @@ view ApplyButton(disabled: Bool) {
   <button class="primary" disabled={disabled} on.click={tidying.apply()}>"Apply tidy"</button>
 }
 
+view ChecklistButton(disabled: Bool = false) {
+  <button disabled={disabled} on.click={download_checklist()}>"Download checklist"</button>
+}
+
+fn download_checklist() {
+  Files.download(File([tidying.checklist()], "tidy-checklist.csv", type: "text/csv"))
+}
+
 pub view TidyResult() {
   live after = workspace.org.override_count()
   live before = @after + tidying.done.sum(report => report.count_before - report.count_after)
@@ -84,12 +94,13 @@ pub view TidyResult() {
     }
   </div>
 
-  // These aren't where Apply was, so that a double click doesn't dismiss the list.
+  // Done and Undo aren't where Apply was, so that a double click doesn't dismiss the list.
   <footer class="panel-buttons from-start">
     <button on.click={workspace.browse()}>"Done"</button>
     if tidying.is_latest_change {
       <button class="ghost" on.click={workspace.undo()}>"Undo tidy"</button>
     }
+    <ChecklistButton/>
   </footer>
 }
 

@@ -1,7 +1,9 @@
 import test_tabs { BrowserTab, css, open_tab }
 import ./rules/org { Org }
 import ./rules/tree { Tree }
-import ./steps { open_with, row, saved_org, select, set_value, toggle_pin, totals, values }
+import ./steps {
+  open_with, row, saved_org, select, set_value, tidy_branch, toggle_pin, totals, values,
+}
 
 with test_tabs
 
@@ -189,11 +191,6 @@ test "a pinned empty override and a pinned repeat both stay where they are" {
   set_value(tab, "Tokyo", "Login banner", "Hello")
   expect row(tab, "Logistics")[4] == "Login banner: Hello (inherited)"
   expect row(tab, "Kiosks")[4] == "Login banner: empty (set here, pinned)"
-}
-
-fn tidy_branch(tab: BrowserTab, group: Str) {
-  select(tab, group)
-  tab.click("Tidy branch")
 }
 
 test "a branch is tidied by itself, and the main button still covers everything" {

@@ -1,11 +1,12 @@
 // The steps of a tidy: preview it, leave some settings out, pin some values, and apply it.
+import ./rules/checklist_file
 import ./rules/org { Org }
 import ./rules/report { Report }
 import ./rules/tidy { keeps_bottom_values, kept_by_pins, respects_pins, stays_in_branch, tidied }
 import ./rules/tree { GroupId }
 import ./workspace
 
-data Applied { outcome: Org, reports: List<Report>, revision: Int }
+data Applied { untidy: Org, outcome: Org, reports: List<Report>, revision: Int }
 
 pub var skipped = List<Text>()
 var last_applied: Applied? = none
@@ -43,6 +44,13 @@ pub live done: List<Report> = if @last_applied is some(last) and last.outcome ==
 
 // Later edits can lead back to a tidy's outcome, and Undo would then take back one of those.
 pub live is_latest_change = @last_applied?.revision == workspace.revision
+
+// The file for the tidy that's being previewed, or else for the one that was applied last.
+pub fn checklist() -> Text {
+  if workspace.activity is :tidying(_) { return checklist_file.encode(workspace.org, @outcome) }
+  last = @last_applied else panic("a checklist is only offered beside a tidy's steps")
+  checklist_file.encode(last.untidy, last.outcome)
+}
 
 pub fn include(setting: Str, is_included: Bool) {
   claim identical(workspace.org, old workspace.org)
@@ -87,10 +95,11 @@ pub fn apply() {
   claim workspace.change_to.calls.size == 1
   claim never uses workspace.save except [workspace.change_to]
 
+  untidy = copy workspace.org
   tidy = copy @outcome
-  reports = report.reports(workspace.org, tidy)
+  reports = report.reports(untidy, tidy)
   workspace.change_to(tidy)
-  @last_applied = Applied { outcome: tidy, reports, revision: workspace.revision }
+  @last_applied = Applied { untidy, outcome: tidy, reports, revision: workspace.revision }
   @skipped.clear()
   workspace.begin(:tidied)
 }
