@@ -123,5 +123,12 @@ dialog form > p { margin-block: 0; }
 .panel table { min-width: 0 !important; }
 .panel td .icon { color: var(--muted-foreground); }
 
+/* In a row's details, Value gets all the width that Setting and Comes from leave. */
+.values { container-type: inline-size; }
+.values :is(th, td) { padding-inline: 0 0.25rem; }
+.values th:nth-child(1) { width: 26cqw; }
+.values th:nth-child(3) { width: 23cqw; }
+.values td:last-child { padding-inline: 0; }
+
 /* Toasts stay clear of the panel's buttons. */
 .toasts { --toasts-inset: auto 1rem 4.5rem auto; }

@@ -77,7 +77,7 @@ view Values(id: GroupId) {
     data_table.column("setting", "Setting", sortable: false),
     data_table.column("value", "Value", sortable: false, has_data: false),
     data_table.column("source", "Comes from", sortable: false, has_data: false),
-    data_table.actions_column("Pin or change", width: 80),
+    data_table.actions_column("Pin or change", width: 72),
   ]
   live rows = workspace.org.settings.map(setting => ValueRow { setting: setting.name })
   live table = data_table.table(@rows, row => row.setting, @columns, is_paged: false)

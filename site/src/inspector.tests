@@ -1,4 +1,4 @@
-import test_tabs { css, open_tab }
+import test_tabs { css, open_blank_tab, open_tab }
 import ./steps { row, select, set_value, toggle_pin, totals, values }
 
 with test_tabs
@@ -84,4 +84,22 @@ test "an edit to the default, above the pin or at it changes a pinned value, and
   expect row(tab, "Support")[1] == "Language: Spanish (inherited, pinned)"
   set_value(tab, "Support", "Language", "Latin")
   expect row(tab, "Support")[1] == "Language: Latin (set here, pinned)"
+}
+
+test "a short value keeps to one line, and the buttons beside it fit, even on a phone" {
+  set_time_limit(120s)
+  window = each(1280, 390, 360)
+  tab = open_blank_tab()
+  if window < 1280 { tab.add_touch_screen() }
+  tab.resize(window, 1600)
+  tab.visit("/")
+  select(tab, "Europe")
+  expect values(tab)[4] == "Login banner GDPR note Set here"
+  chips = tab.bounding_boxes(css(".values .value"))
+  expect chips.size == 5 and chips.all(chip => chip.height == chips[0].height)
+
+  columns = tab.bounding_boxes(css(".values th"))
+  expect columns[1].width > columns[0].width and columns[1].width > columns[2].width
+  pencil = tab.bounding_box("Change Proxy")
+  expect pencil.x + pencil.width <= columns[3].x + columns[3].width
 }
