@@ -26,3 +26,8 @@ li > :global(svg) { flex: none; width: 1rem; height: 1.5rem; color: var(--primar
 .pin :global(svg) { display: inline; width: 0.75rem; height: 0.75rem; margin-inline-start: 0.125rem; }
 
 .from-start { justify-content: flex-start; }
+
+/* A touch screen has larger buttons, and three of those would wrap on a small phone. */
+@media (max-width: 389px) {
+  footer :global(button) { padding-inline: 0.75rem; font-size: 0.875rem; }
+}

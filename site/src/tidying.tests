@@ -1,5 +1,5 @@
 import csv
-import test_tabs { BrowserTab, css, open_tab }
+import test_tabs { BrowserTab, css, open_blank_tab, open_tab }
 import ./rules/tree { Tree }
 import ./steps { group_names, open_with, set_value, tidy_branch, totals }
 
@@ -167,8 +167,10 @@ test "a checklist's ties are in the order that the outline draws" {
 
 test "on a phone the button takes Apply's place, but a double click downloads nothing" {
   set_time_limit(120s)
-  tab = open_tab("/")
+  tab = open_blank_tab()
+  tab.add_touch_screen()
   tab.resize(360, 740)
+  tab.visit("/")
   tab.click("Tidy")
   expect tab.bounding_box("Download checklist").y == tab.bounding_box("Apply tidy").y
   tab.double_click("Apply tidy")
