@@ -76,10 +76,18 @@ view ApplyButton(disabled: Bool) {
 }
 
 view ChecklistButton(disabled: Bool = false) {
+  claim never uses workspace.save
+
   <button disabled={disabled} on.click={download_checklist()}>"Download checklist"</button>
 }
 
 fn download_checklist() {
+  claim before Files.download(_) {
+    identical(workspace.org, old workspace.org)
+      and identical(workspace.history, old workspace.history)
+      and identical(workspace.activity, old workspace.activity)
+  }
+
   Files.download(File([tidying.checklist()], "tidy-checklist.csv", type: "text/csv"))
 }
 

@@ -37,3 +37,17 @@ table action_for(before: Value?, after: Value?) -> Str {
   some(:empty) | _            => "Alter the empty override"
   _            | _            => "Alter the override"
 }
+
+// No two changes get the same cells, so an empty override never reads as an inherited value.
+pub proof fn tells_changes_apart(
+  before: Value?,
+  after: Value?,
+  other_before: Value?,
+  other_after: Value?,
+) {
+  require before != after and other_before != other_after
+  claim (before == other_before and after == other_after)
+    or own_text(before) != own_text(other_before)
+    or own_text(after) != own_text(other_after)
+    or action_for(before, after) != action_for(other_before, other_after)
+}
