@@ -1,3 +1,4 @@
+import ./fixtures { setting_of, tree_of }
 import ./tree { Tree }
 
 const heading = "\u{feff}Setting,Group,Before,After,Action\r\n"
@@ -47,4 +48,13 @@ test "only a text that a spreadsheet could run as a formula is marked" {
   for text in ["007", "-5", "true", "10.0.0.1", "UTC+1", "it@example.com", " $ ", "'tis", "😀"] {
     expect cell_for(text) == text
   }
+}
+
+test "a checklist of 100,000 rows is written within the time limit" {
+  set_time_limit(120s)
+  width = each(10, 100_000)
+  tree = tree_of(List.filled_by(99_999, at => at / width))
+  var repeated = setting_of([])
+  for id in 0..100_000 { repeated.set(id, :text("d")) }
+  expect encode(Org(tree, [repeated]), Org(tree, [setting_of([])])).lines().size == 100_001
 }
