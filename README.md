@@ -59,6 +59,9 @@ These hold for every organization, with any pins and any branch. The proofs are 
 | A save reads back as the same organization, so it keeps its pins, and empty stays apart from inherited. | The browser's storage and JSON parser, and the page's calls to them, are only tested. | org_file.stet |
 | An export records the whole organization, with its pins, and with empty apart from inherited. Importing strict JSON that records an organization gives just that one. | That an export is still strict JSON once it's indented is only tested, as are the download, the upload and the words of a refusal. | org_file.stet |
 | Each lift, removal and addition that a tidy lists did happen. The group in "which inherits it from" is the right one, and so is the list of groups whose value changes, with their old and new values. | That no step is left out is only tested. So are the reasons "so that it keeps its value" and "no bottom-level group needs it". | report.stet |
+| A checklist has one row for each override that changes, with what it was and what it becomes, and no other row. Within a setting, writes come first, deepest first, and then removals, highest first. | The order of the settings and of ties is only tested, as is writing the rows and their paths as CSV. | checklist.stet |
+| However many of a tidy's rows have been followed, in order, no bottom-level or pinned value has changed. | It takes the other system to start with the same overrides, and to inherit as this one does. | checklist.stet |
+| No two different changes have the same Before, After and Action, so an empty override never reads as an inherited value. | That each Action has the right words, and that these cells reach the file, are only tested. | checklist_file.stet |
 | Each of the outline's cells has the right value, mark and pin, and in a preview no value changes without a mark. | That the outline asks for the right preview is only tested. | grid.stet |
 | No group is ever orphaned or inside itself, no override or pin outlives its group, and no two settings have exactly the same name. | | tree.stet, org.stet |
 
@@ -71,6 +74,7 @@ These are about the page's handlers, and the organization that's open when one r
 | A drop that's made without asking changes no value, and writes no override unless it carries its values. | That a harmless drop is made at once is only tested. | row_drag.stet |
 | A pin button changes one pin and nothing else. One in a tidy's list leaves the preview open, on the same branch. | That it's the pin which the button names, and that the ticks stay, are only tested. | workspace.stet, tidying.stet, tidy_panel.stet, inspector.stet |
 | Starting a preview, aiming it, changing its ticks and pressing Cancel leave the organization as it was, and save nothing. | That Escape cancels is only tested. | workspace.stet, mover.stet, tidying.stet, cancel_button.stet |
+| Download checklist saves nothing, and making its file leaves the organization, its history and the open preview as they were. | That those are still the same once the browser has the file is only tested, as is that the file is for the tidy that's shown. | tidy_panel.stet |
 | Nothing is saved except by Apply tidy, Move, a drop, a pin button, a form (which includes starting over), Undo or Redo. | What those last three do is only tested. | app.stet |
 
 ### Checked on every call
@@ -87,6 +91,7 @@ Besides what the tables name:
 - That another tab's change cancels whatever was about to be done here, and that a tab which slept through one catches up when it's shown.
 - That work is either saved or said not to be, over drawn runs of two tabs with a full, cleared or damaged storage. That a save outlasts a killed browser was tried by hand, and the tests only check that it's in Stet's `:unsent` area.
 - That planning a tidy of 100,000 groups is quick, however many share a parent. Its time also grows with the outline's depth, and listing its steps with the square of their number.
+- That a checklist of 100,000 rows can be written, which took under a second.
 - All that the page draws, and that its buttons, forms and drags call the right rules. The largest organization that's tested in the page has 1,000 groups, 12 settings and 1,000 pins. At that size, without pins, previewing a tidy and applying one each took under a second, and scrolling under a drag was choppy.
 
 ## The code
