@@ -44,36 +44,38 @@ These are open to the owner to change.
 
 ### Proved
 
-These hold for every organization, with any pins and any branch. The proofs are about calls that return, so that nothing panics or hangs is only tested.
+These hold for every organization, with any pins and any branch. They don't show that the page never crashes or hangs, or that a tidy removes anything at all. Both are only tested.
 
 | Rule | Where the proof stops | In site/src/rules |
 |-|-|-|
-| A tidy never changes a value at a bottom-level group, or a setting that's unticked. Unticking one doesn't alter how the others are tidied. | A tidy that did nothing would pass. | tidy.stet |
-| A tidy keeps every pin. It changes no value, and adds, alters or removes no override, at a pin or outside its branch. | A tidy that did nothing would pass. | tidy.stet |
+| A tidy never changes a value at a bottom-level group, or a setting that's unticked. Unticking one doesn't alter how the others are tidied. | | tidy.stet |
+| A tidy keeps every pin. At a pin, and outside the branch that's tidied, every value and override stays as it was. | | tidy.stet |
 | A move keeps every group and its name, and only the moved group gets a new parent. | | tree.stet, moving.stet |
 | A move that carries its values changes no value for any group, keeps every override that was there, and writes only to the moved group. | That it writes no more overrides than it needs is only tested. | moving.stet |
 | No move loses a pin or changes a pinned value. One that doesn't carry writes the old value at just those pins that would otherwise inherit another, and touches no other override. | | moving.stet |
-| A move's preview lists every value that would change, once, with its old and new values, and every override that the pins need. It lists nothing else. | | moving.stet |
+| A move's preview lists every value that would change, once, with its old and new values, and every override that the pins need. It lists nothing else. | For a move that carries its values, the list is of those that would have changed otherwise. | moving.stet |
 | A group's value comes from the nearest override at or above it, or else from the default. An empty override gives an empty value, and a value is empty only if that nearest override is. | The panel's trail of levels is only tested. | setting.stet |
 | Pinning or unpinning changes just that pin. Setting, emptying or inheriting a value changes just that override, and no pin. Editing a setting changes just its name and default, and deleting one leaves the others alone. Deleting a branch removes just its groups, and the others keep their overrides and pins. | That the forms ask for the right change is only tested, as are adding a group or a setting and renaming a group. | org.stet |
 | A save reads back as the same organization, so it keeps its pins, and empty stays apart from inherited. | The browser's storage and JSON parser, and the page's calls to them, are only tested. | org_file.stet |
-| An export records the whole organization, with its pins, and with empty apart from inherited. Importing strict JSON that records an organization gives just that one. | That an export is still strict JSON once it's indented is only tested, as are the download, the upload and the words of a refusal. | org_file.stet |
-| Each lift, removal and addition that a tidy lists did happen. The group in "which inherits it from" is the right one, and so is the list of groups whose value changes, with their old and new values. | That no step is left out is only tested. So are the reasons "so that it keeps its value" and "no bottom-level group needs it". | report.stet |
-| A checklist has one row for each override that changes, with what it was and what it becomes, and no other row. Within a setting, writes come first, deepest first, and then removals, highest first. | The order of the settings and of ties is only tested, as is writing the rows and their paths as CSV. | checklist.stet |
-| However many of a tidy's rows have been followed, in order, no bottom-level or pinned value has changed. | It takes the other system to start with the same overrides, and to inherit as this one does. | checklist.stet |
-| No two different changes have the same Before, After and Action, so an empty override never reads as an inherited value. | That each Action has the right words, and that these cells reach the file, are only tested. | checklist_file.stet |
+| An export records the whole organization, with its pins, and with empty apart from inherited. Importing a valid file gives just the organization that it describes. | That Import accepts every export is only tested, as are the download, the upload and the words of a refusal. | org_file.stet |
+| Each lift, removal and addition that a tidy lists is one that it makes, and "which inherits it from" names the right group. It lists just the groups whose value changes, with their old and new values. | That no step is left out is only tested. So are the reasons "so that it keeps its value" and "no bottom-level group needs it". | report.stet |
+| A checklist has one row for each override that changes, with what it was and what it becomes, and no other row. Within a setting, writes come first, deepest first, and then removals, highest first. | The order of the settings and of ties is only tested. | checklist.stet |
+| Following a checklist in order changes no bottom-level or pinned value, even if you stop part of the way through. | The other system has to start with the same groups, defaults and overrides, and inherit as this one does. | checklist.stet |
+| In a checklist, an empty override never reads the same as an inherited value. | Only the Action column tells them apart, and its words are only tested. | checklist_file.stet |
 | Each of the outline's cells has the right value, mark and pin, and in a preview no value changes without a mark. | That the outline asks for the right preview is only tested. | grid.stet |
 | No group is ever orphaned or inside itself, no override or pin outlives its group, and no two settings have exactly the same name. | | tree.stet, org.stet |
 
-These are about the page's handlers, and the organization that's open when one runs. They rest on Stet's model of a page, which is experimental. They follow a change until it's handed to saving.stet, which may fail to save it, and none says what's drawn.
+The three rules about a checklist are proved for its rows before they're written as CSV. Writing the file is only tested, and it doesn't always keep a text exactly: it can add a `'`, even in the middle, as in `TLSv1.2,'-SSLv3` (see REVIEWS.md). Copying that `'`, or mixing up two groups with the same path, can change a value.
+
+The next rules are about what the page's buttons and drags do to the organization that's open. They rest on Stet's model of a page, which is experimental. They don't say what's drawn, or that the browser manages to save a change.
 
 | Rule | Where the proof stops | In site/src |
 |-|-|-|
 | Applying a tidy makes just the change that was previewed, which keeps every bottom-level value, and touches nothing at a pin or outside the branch. | | tidying.stet |
-| Finishing a move makes just the move that was planned and previewed. It keeps every pin and pinned value, and if it carries its values, none changes. | That the plan is what was pointed at and ticked is only tested. | mover.stet |
+| Finishing a move makes just the move that was planned and previewed. It keeps every pin and pinned value, and if it carries its values, none changes. | That it's the move which you pointed at and chose is only tested. | mover.stet |
 | A drop that's made without asking changes no value, and writes no override unless it carries its values. | That a harmless drop is made at once is only tested. | row_drag.stet |
 | A pin button changes one pin and nothing else. One in a tidy's list leaves the preview open, on the same branch. | That it's the pin which the button names, and that the ticks stay, are only tested. | workspace.stet, tidying.stet, tidy_panel.stet, inspector.stet |
-| Starting a preview, aiming it, changing its ticks and pressing Cancel leave the organization as it was, and save nothing. | That Escape cancels is only tested. | workspace.stet, mover.stet, tidying.stet, cancel_button.stet |
+| Starting a preview, choosing a move's new parent, changing the ticks and pressing Cancel leave the organization as it was, and save nothing. | That Escape cancels is only tested. | workspace.stet, mover.stet, tidying.stet, cancel_button.stet |
 | Download checklist saves nothing, and making its file leaves the organization, its history and the open preview as they were. | That those are still the same once the browser has the file is only tested, as is that the file is for the tidy that's shown. | tidy_panel.stet |
 | Nothing is saved except by Apply tidy, Move, a drop, a pin button, a form (which includes starting over), Undo or Redo. | What those last three do is only tested. | app.stet |
 
@@ -85,14 +87,14 @@ These are about the page's handlers, and the organization that's open when one r
 
 Besides what the tables name:
 
-- That a tidy saves anything at all, and that it finds the fewest overrides that its pins and its branch allow. It's compared with a search of every arrangement, on generated trees of seven groups.
+- That a tidy finds the fewest overrides that its pins and its branch allow. It's compared with a search of every arrangement, on generated trees of seven groups.
 - The count of how many more overrides would go without the pins.
 - That on a tie it rewrites the fewest overrides, and then changes the fewest upper groups. It's compared with a plain model, on trees of up to 30 groups. Nothing says which it picks if those tie too.
 - That another tab's change cancels whatever was about to be done here, and that a tab which slept through one catches up when it's shown.
 - That work is either saved or said not to be, over drawn runs of two tabs with a full, cleared or damaged storage. That a save outlasts a killed browser was tried by hand, and the tests only check that it's in Stet's `:unsent` area.
 - That planning a tidy of 100,000 groups is quick, however many share a parent. Its time also grows with the outline's depth, and listing its steps with the square of their number.
 - That a checklist of 100,000 rows can be written, which took under a second.
-- All that the page draws, and that its buttons, forms and drags call the right rules. The largest organization that's tested in the page has 1,000 groups, 12 settings and 1,000 pins. At that size, without pins, previewing a tidy and applying one each took under a second, and scrolling under a drag was choppy.
+- All that the page draws, and that its buttons, forms and drags call the right rules. The largest organization that's tested in the page has 1,000 groups, 12 settings and 1,000 pins. At that size, without pins, previewing a tidy and applying one each took under a second, and scrolling under a drag was choppy. With 7,000 overrides, the preview took 2.5 seconds.
 
 ## The code
 
