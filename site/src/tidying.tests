@@ -1,5 +1,7 @@
 import csv
 import test_tabs { BrowserTab, css, open_blank_tab, open_tab }
+import ./rules/org { Org }
+import ./rules/sample
 import ./rules/tree { Tree }
 import ./steps { group_names, open_with, set_value, tidy_branch, totals }
 
@@ -13,11 +15,15 @@ fn download(tab: BrowserTab) -> List<u8> {
   files[earlier].body
 }
 
+// The rows below the heading, as a CSV reader returns them.
+fn download_cells(tab: BrowserTab) -> List<List<Text>> {
+  file = download(tab)
+  csv.rows(file.utf8() else panic("a checklist is UTF-8"), ',')[1..]
+}
+
 // Each row's first four columns, with a group's name in place of its whole path.
 fn download_rows(tab: BrowserTab) -> List<Text> {
-  file = download(tab)
-  rows = csv.rows(file.utf8() else panic("a checklist is UTF-8"), ',')
-  rows[1..].map(row => {
+  download_cells(tab).map(row => {
     path = row[1].split_text(" › ").list()
     "{row[0]},{path[path.size - 1]},{row[2]},{row[3]}"
   })
@@ -123,6 +129,60 @@ test "a value with a comma and quotation marks is quoted" {
     "Language,Northwind › Americas › Montréal › Design,{quoted},,Remove the override\r\n",
     "Language,Northwind › Americas › Montréal › Research,{quoted},,Remove the override\r\n",
   ])
+}
+
+const montreal = "Northwind › Americas › Montréal"
+
+// Sets Language at Design and at Research, and downloads the checklist for Montréal's branch.
+fn lift(take org: Org, text: Str) -> List<List<Text>> {
+  language = Text(org.settings[1].name)
+  for team in [7, 8] { org.set(language, team, :text(text)) }
+  tab = open_with(org)
+  tidy_branch(tab, "Montréal")
+  download_cells(tab)
+}
+
+test "a lifted text that doesn't start a formula is in the checklist exactly" {
+  set_time_limit(120s)
+  text = each(
+    "TLSv1.2,-SSLv3",
+    "*.corp;-x",
+    `{"a": 1,"@type":"x"}`,
+    `"@home"`,
+    "'=A1",
+    "-5",
+    "Rules:\n- be kind",
+  )
+  expect lift(sample.northwind(), text) == [
+    ["Language", montreal, "", text, "Write an override"],
+    ["Language", "{montreal} › Design", text, "", "Remove the override"],
+    ["Language", "{montreal} › Research", text, "", "Remove the override"],
+  ]
+}
+
+test "a row's Action says which of its values have a ' in front" {
+  var org = sample.northwind()
+  org.set("Language", 6, :text("=A1"))
+  altering = "Alter the override (drop the first ' from Before and After)"
+  removing = "Remove the override (drop the first ' from Before)"
+  expect lift(org, "-05:00") == [
+    ["Language", montreal, "'=A1", "'-05:00", altering],
+    ["Language", "{montreal} › Design", "'-05:00", "", removing],
+    ["Language", "{montreal} › Research", "'-05:00", "", removing],
+  ]
+}
+
+test "a row's Action names a marked Setting and Group too" {
+  var org = sample.northwind()
+  org.redefine_setting("Language", "@lang", "English")
+  org.rename_group(1, "+Net")
+  expect lift(org, "+01:00")[0] == [
+    "'@lang",
+    "'+Net › Americas › Montréal",
+    "",
+    "'+01:00",
+    "Write an override (drop the first ' from Setting, Group and After)",
+  ]
 }
 
 test "with no steps there's no checklist" {
