@@ -1,10 +1,17 @@
+import random
 import ./fixtures { setting_of, tree_of }
 import ./tree { Tree }
 
 const heading = "\u{feff}Setting,Group,Before,After,Action\r\n"
 
-fn file_for(before: Value?, after: Value?, setting: Str = "Proxy", team: Str = "Team") -> Text {
-  var org = Org(Tree(1, "Top"))
+fn file_for(
+  before: Value?,
+  after: Value?,
+  setting: Str = "Proxy",
+  top: Str = "Top",
+  team: Str = "Team",
+) -> Text {
+  var org = Org(Tree(1, top))
   org.add_group(2, 1, team)
   org.add_setting(setting, "auto")
   var changed = copy org
@@ -47,6 +54,60 @@ test "only a text that a spreadsheet could run as a formula is marked" {
   expect cell_for("Rules:\n- be kind") == "Rules:\n'- be kind"
   for text in ["007", "-5", "true", "10.0.0.1", "UTC+1", "it@example.com", " $ ", "'tis", "😀"] {
     expect cell_for(text) == text
+  }
+}
+
+// Whatever means something to a spreadsheet or to a CSV reader, and parts of numbers.
+const pieces: List<Text> = [
+  "=",
+  "+",
+  "-",
+  "-",
+  "@",
+  "\t",
+  "\n",
+  "\r",
+  "'",
+  `"`,
+  ",",
+  ";",
+  " ",
+  "\u{feff}",
+  "5",
+  "05",
+  ".",
+  "e",
+]
+
+fn drawn_text(edit dice: random.Rng) -> Text {
+  List.filled_by(1 + dice.below(4), _ => pieces[dice.below(pieces.size)]).join("")
+}
+
+fn is_formula(cell: Str) -> Bool {
+  parts = (cell.strip_prefix("-") else "").split('.').list()
+  is_negative_number = parts.size <= 2 and parts.all(part => part.parse_digits(10) is not none)
+  ["=", "+", "-", "@", "\t", "\n", "\r"].any(sign => cell.starts_with(sign))
+    and not is_negative_number
+}
+
+test "doing as a row's Action says gives its exact texts, and no cell starts a formula" (
+  seed: u64,
+) {
+  var dice = random.new(seed)
+  for _ in 0..50 {
+    (setting, top) = ("{drawn_text(edit dice)}s", "{drawn_text(edit dice)}t")
+    (team, before, after) =
+      ("{drawn_text(edit dice)}t", drawn_text(edit dice), drawn_text(edit dice))
+    if before == after { continue }
+    file = file_for(:text(before), :text(after), setting: setting, top: top, team: team)
+    [columns, cells] = csv.rows(file, ',') else panic("one change has one row")
+    expect not cells.any(cell => is_formula(cell))
+
+    for at, text in [setting, "{top} › {team}", before, after] {
+      is_named = cells[4].contains(columns[at])
+      expect cells[at] == if is_named { "'{text}" } else { text }
+      expect is_named == is_formula(text)
+    }
   }
 }
 
