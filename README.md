@@ -29,6 +29,7 @@ It's written in Stet, whose pages are experimental. It has only been tried in Ch
 - **The count of what would go without the pins is for the same branch and ticks.** A setting with no steps has no tick, so it always counts.
 - **Each pin is a step of its own for Undo.** As with any Undo, taking one back closes the preview.
 - **The outline's spare width goes first to the columns with the longest texts.** If there's none to spare, a long value is still cut short, and pointing at it shows the rest.
+- **Nothing is added inside a checklist's text.** A cell whose text starts with `=`, `+`, `-`, `@`, a tab or a line break gets one `'` in front, unless it's a plain negative number such as `-5` or `-1.5`. That row's Action names the marked columns, as in "Write an override (drop the first ' from After)". Every other text is exact, even one that starts with `'`. **This only stops formulas if the file is opened with commas as its only separator.** A spreadsheet may also show `007` as 7, unless its columns are imported as text.
 - **Two limits remain.** If two tabs save within a few milliseconds, one change can be lost. And if a save can't be read, the page says so, and the next change sets that text aside in the browser's storage, but the page has no way to download it.
 
 ## Where the brief was silent
@@ -36,7 +37,7 @@ It's written in Stet, whose pages are experimental. It has only been tried in Ch
 These are open to the owner to change.
 
 - In a checklist, an empty override has no text, so its Before or After is blank, as an inherited value's is. To keep the two distinct, a fifth column, Action, says what to do, as in "Write an empty override" or "Remove the override".
-- In a checklist, a text that a spreadsheet could run as a formula, such as `=A1`, `+01:00` or a line that starts with `- `, gets a `'` before that sign, which isn't part of the value. All other texts are written exactly. A spreadsheet may still show `007` as 7, unless its columns are imported as text.
+- In a checklist, a plain negative number is a minus and digits, perhaps with a point and more digits. So `-.5` and `-1e5` get a `'`.
 - There's one top group, which can't be moved or deleted. Groups with the same parent are listed by name, and may share one. A tidy's list tells namesakes apart by their parents, as in "Lisbon › Sales", so two with the same parent read alike, as they do in a checklist.
 - Spaces are trimmed from the ends of a text that's typed or edited. An imported text is kept exactly until then, and only an import can bring in a first line break. The forms refuse two settings whose names differ only in case, and an import accepts them.
 
@@ -65,7 +66,7 @@ These hold for every organization, with any pins and any branch. They don't show
 | Each of the outline's cells has the right value, mark and pin, and in a preview no value changes without a mark. | That the outline asks for the right preview is only tested. | grid.stet |
 | No group is ever orphaned or inside itself, no override or pin outlives its group, and no two settings have exactly the same name. | | tree.stet, org.stet |
 
-The three rules about a checklist are proved for its rows before they're written as CSV. Writing the file is only tested, and it doesn't always keep a text exactly: it can add a `'`, even in the middle, as in `TLSv1.2,'-SSLv3` (see REVIEWS.md). Copying that `'`, or mixing up two groups with the same path, can change a value.
+The three rules about a checklist are proved for its rows before they're written as CSV. Writing the file is only tested. Mixing up two groups with the same path can change a value.
 
 The next rules are about what the page's buttons and drags do to the organization that's open. They rest on Stet's model of a page, which is experimental. They don't say what's drawn, or that the browser manages to save a change.
 
@@ -93,6 +94,7 @@ Besides what the tables name:
 - That another tab's change cancels whatever was about to be done here, and that a tab which slept through one catches up when it's shown.
 - That work is either saved or said not to be, over drawn runs of two tabs with a full, cleared or damaged storage. That a save outlasts a killed browser was tried by hand, and the tests only check that it's in Stet's `:unsent` area.
 - That planning a tidy of 100,000 groups is quick, however many share a parent. Its time also grows with the outline's depth, and listing its steps with the square of their number.
+- That doing as a checklist row's Action says gives its exact texts, and that no cell starts a formula. Drawn names and values are read back with a CSV reader, and not with a spreadsheet.
 - That a checklist of 100,000 rows can be written, which took under a second.
 - All that the page draws, and that its buttons, forms and drags call the right rules. The largest organization that's tested in the page has 1,000 groups, 12 settings and 1,000 pins. At that size, without pins, previewing a tidy and applying one each took under a second, and scrolling under a drag was choppy. With 7,000 overrides, the preview took 2.5 seconds.
 

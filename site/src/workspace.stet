@@ -4,6 +4,7 @@ import ./rules/hues { Hues }
 import ./rules/org { Org, only_sets_pin }
 import ./rules/org_file { OrgFile }
 import ./rules/tree { GroupId, Name }
+import ./rules/wording
 import ./saving
 
 pub type Form =
@@ -50,12 +51,7 @@ pub fn name_of(id: GroupId) -> Text { @org.tree.name(id) }
 
 pub fn label_of(id: GroupId) -> Text { @labels[id] }
 
-// Joins labels as in "Finance, Legal and Robotics".
-pub fn labels_of(ids: [GroupId]) -> Text {
-  var names = ids.map(id => label_of(id))
-  last = names.pop() else return ""
-  if names.is_empty() { last } else { "{names.join(", ")} and {last}" }
-}
+pub fn labels_of(ids: [GroupId]) -> Text { wording.listed(ids.map(id => label_of(id))) }
 
 pub fn begin(next: Activity) {
   claim identical(@org, old @org) and identical(@history, old @history)

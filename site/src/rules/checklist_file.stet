@@ -3,24 +3,61 @@ import csv
 import ./checklist
 import ./org { Org }
 import ./setting { Value }
+import ./wording
 
 const byte_order_mark = "\u{feff}"
+const text_columns: List<Text> = ["Setting", "Group", "Before", "After"]
+const formula_signs = ascii_set("=+-@\t\r\n")
 
 pub fn encode(before: Org, after: Org) -> Text {
-  // Texts can come from an imported file, so this writer keeps them from running as formulas.
-  var sheet = csv.Writer.for_people(',')
-  sheet.write_row(["Setting", "Group", "Before", "After", "Action"])
+  // The writer for people would put marks of its own in the middle of a text.
+  var sheet = csv.Writer.for_programs(',')
+  sheet.write_row(text_columns + ["Action"])
   for row in checklist.rows(before, after) {
-    sheet.write_row([
+    texts: List<Text> = [
       row.setting,
       before.tree.path(row.group).map(id => before.tree.name(id)).join(" › "),
       own_text(row.before),
       own_text(row.after),
-      action_for(row.before, row.after),
-    ])
+    ]
+    sheet.write_row(cells_for(texts, action_for(row.before, row.after)))
   }
 
   "{byte_order_mark}{sheet.take_text()}"
+}
+
+// Texts can come from an imported file, so a ' keeps each from running as a formula. A text may
+// start with a ' of its own, so the Action says which were added.
+fn cells_for(take texts: List<Text>, action: Str) -> List<Text> {
+  var marked = List<Text>()
+  for at, column in text_columns {
+    if starts_formula(texts[at]) {
+      texts[at] = "'{texts[at]}"
+      marked.push(column)
+    }
+  }
+
+  texts.push(
+    if marked.is_empty() {
+      action
+    } else {
+      "{action} (drop the first ' from {wording.listed(marked)})"
+    }
+  )
+  texts
+}
+
+fn starts_formula(text: Str) -> Bool {
+  not text.is_empty() and formula_signs.has(text[0]) and not is_negative_number(text)
+}
+
+fn is_negative_number(text: Str) -> Bool {
+  (whole, fraction) = (text.strip_prefix("-") else return false).cut('.')
+  is_digits(whole) and (fraction is not some(digits) or is_digits(digits))
+}
+
+fn is_digits(text: Str) -> Bool {
+  not text.is_empty() and text.bytes.all(byte => byte.is_digit())
 }
 
 fn own_text(own: Value?) -> Text {

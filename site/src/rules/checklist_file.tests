@@ -41,7 +41,6 @@ test "a comma, a quotation mark or a line break is quoted, in a name or in a val
   expect file.starts_with("{heading}\"{inner}\",\"Top › {inner}\",")
   expect file.contains(",\"{inner}\",") and file.ends_with("\r\n")
 
-  // The writer may quote the row's other cells too, which changes nothing for a reader.
   read_back = csv.rows(file, ',')
   expect read_back.size == 2
   expect read_back[1] == [text, "Top › {text}", "", text, "Write an override"]
@@ -51,10 +50,24 @@ fn cell_for(text: Str) -> Text { csv.rows(file_for(none, :text(text)), ',')[1][3
 
 test "only a text that a spreadsheet could run as a formula is marked" {
   for text in ["=A1", "+01:00", "@home", "-Xmx2g"] { expect cell_for(text) == "'{text}" }
-  expect cell_for("Rules:\n- be kind") == "Rules:\n'- be kind"
+  expect cell_for("Rules:\n- be kind") == "Rules:\n- be kind"
   for text in ["007", "-5", "true", "10.0.0.1", "UTC+1", "it@example.com", " $ ", "'tis", "😀"] {
     expect cell_for(text) == text
   }
+}
+
+test "a negative number is only left unmarked if it's plain" {
+  for text in ["-1.5", "-0", "-007", "-99999999999999999999"] { expect cell_for(text) == text }
+  for text in ["-", "--5", "-5.", "-.5", "-1.2.3", "-1e5", "-1,5", "-5 ", "-5-1", "-٥", "+5"] {
+    expect cell_for(text) == "'{text}"
+  }
+}
+
+test "an Action names every marked column, in order" {
+  expect file_for(:text("\ta"), :text("\r\nb"), setting: "=s", top: "@t")
+    == "{heading}'=s,'@t › Team,'\ta,\"'\r\nb\","
+      + `"Alter the override (drop the first ' from Setting, Group, Before and After)"`
+      + "\r\n"
 }
 
 // Whatever means something to a spreadsheet or to a CSV reader, and parts of numbers.
