@@ -185,6 +185,55 @@ test "a row's Action names a marked Setting and Group too" {
   ]
 }
 
+// Lisbon's Marketing, which has no override, gets the name of the team beside it.
+fn open_with_two_sales() -> BrowserTab {
+  var org = sample.northwind()
+  org.rename_group(21, "Sales")
+  open_with(org)
+}
+
+const two_sales =
+  "The checklist can't tell apart the groups at “Northwind › Europe › Lisbon › Sales”."
+
+fn footer_notes(tab: BrowserTab) -> List<Text> { tab.texts(css(".panel footer p")) }
+
+test "a checklist is unavailable while one of its rows could mean either of two groups" {
+  set_time_limit(120s)
+  tab = open_with_two_sales()
+  tidy_branch(tab, "Lisbon")
+  expect tab.texts(css("h2")) == ["35 → 34 overrides"] and tab.is_disabled("Download checklist")
+  expect footer_notes(tab) == ["{two_sales} To download it, rename one of them."]
+
+  tab.click("Apply tidy")
+  expect totals(tab) == "22 groups · 34 overrides" and tab.is_disabled("Download checklist")
+  expect footer_notes(tab)
+    == ["{two_sales} To download it, undo the tidy and then rename one of them."]
+
+  tab.click("Undo tidy")
+  tab.click(css("[data-group='21'] .group-name"))
+  tab.click("Rename")
+  tab.type("Name", "Outreach")
+  tab.click("Save")
+  tidy_branch(tab, "Lisbon")
+  expect footer_notes(tab) == []
+  expect download_cells(tab)
+    == [["Proxy", "Northwind › Europe › Lisbon › Sales", "eu.proxy", "", "Remove the override"]]
+}
+
+test "namesakes that no row could mean don't hold up a checklist" {
+  set_time_limit(120s)
+  tab = open_with_two_sales()
+  tidy_branch(tab, "Austin")
+  expect download_rows(tab) == ["Time zone,Support,Central,", "Screen lock,Platform,15 min,"]
+  tab.click("Cancel")
+  tab.click("Tidy")
+  expect tab.is_disabled("Download checklist")
+  tab.click("Tidy Proxy")
+  expect download_rows(tab).size == 20
+  tab.click("Apply tidy")
+  expect download_rows(tab).size == 20
+}
+
 test "with no steps there's no checklist" {
   tab = open_tab("/")
   tidy_branch(tab, "Design")
