@@ -1,8 +1,10 @@
 // Writes a tidy's checklist as CSV, for a spreadsheet.
 import csv
+import unicode
 import ./checklist
 import ./org { Org }
 import ./setting { Value }
+import ./tree { GroupId, Tree }
 import ./wording
 
 const byte_order_mark = "\u{feff}"
@@ -10,13 +12,16 @@ const text_columns: List<Text> = ["Setting", "Group", "Before", "After"]
 const formula_signs = ascii_set("=+-@\t\r\n")
 
 pub fn encode(before: Org, after: Org) -> Text {
+  // A row that's followed at the wrong group can change that group's value.
+  proved require is_clear(before, after)
+
   // The writer for people would put marks of its own in the middle of a text.
   var sheet = csv.Writer.for_programs(',')
   sheet.write_row(text_columns + ["Action"])
   for row in checklist.rows(before, after) {
     texts: List<Text> = [
       row.setting,
-      before.tree.path(row.group).map(id => before.tree.name(id)).join(" › "),
+      whole_path(before.tree, row.group),
       own_text(row.before),
       own_text(row.after),
     ]
@@ -24,6 +29,32 @@ pub fn encode(before: Org, after: Org) -> Text {
   }
 
   "{byte_order_mark}{sheet.take_text()}"
+}
+
+// No group whose override changes has a path that reads the same as another group's.
+pub spec fn is_clear(before: Org, after: Org) -> Bool {
+  before.settings.size == after.settings.size and every at, setting in before.settings {
+    every id, _ in before.tree.groups {
+      setting.overrides.get(id) == after.settings[at].overrides.get(id)
+        or means_one_group(before.tree, id)
+    }
+  }
+}
+
+spec fn means_one_group(tree: Tree, group: GroupId) -> Bool {
+  every other, _ in tree.groups {
+    other == group or as_read(whole_path(tree, other)) != as_read(whole_path(tree, group))
+  }
+}
+
+fn whole_path(tree: Tree, group: GroupId) -> Text {
+  tree.path(group).map(id => tree.name(id)).join(" › ")
+}
+
+// A reader can't see extra spaces, invisible characters, or whether é is one character or two.
+fn as_read(path: Str) -> Text {
+  visible = unicode.split_where(path, unicode.is_default_ignorable).join("")
+  unicode.nfc(unicode.words(visible).join(" "))
 }
 
 // Texts can come from an imported file, so a ' keeps each from running as a formula. A text may
