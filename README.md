@@ -30,6 +30,7 @@ It's written in Stet, whose pages are experimental. It has only been tried in Ch
 - **Each pin is a step of its own for Undo.** As with any Undo, taking one back closes the preview.
 - **The outline's spare width goes first to the columns with the longest texts.** If there's none to spare, a long value is still cut short, and pointing at it shows the rest.
 - **Nothing is added inside a checklist's text.** A cell whose text starts with `=`, `+`, `-`, `@`, a tab or a line break gets one `'` in front, unless it's a plain negative number such as `-5` or `-1.5`. That row's Action names the marked columns, as in "Write an override (drop the first ' from After)". Every other text is exact, even one that starts with `'`. **This only stops formulas if the file is opened with commas as its only separator.** A spreadsheet may also show `007` as 7, unless its columns are imported as text.
+- **A checklist is unavailable if a row could mean either of two groups,** because its Group reads the same as another group's whole path. The panel gives the first such row's path, and asks you to rename one of them, or after Apply, to undo the tidy and then rename. Namesakes that no row could mean don't matter. They're still allowed, and tidying still works.
 - **Two limits remain.** If two tabs save within a few milliseconds, one change can be lost. And if a save can't be read, the page says so, and the next change sets that text aside in the browser's storage, but the page has no way to download it.
 
 ## Where the brief was silent
@@ -38,7 +39,8 @@ These are open to the owner to change.
 
 - In a checklist, an empty override has no text, so its Before or After is blank, as an inherited value's is. To keep the two distinct, a fifth column, Action, says what to do, as in "Write an empty override" or "Remove the override".
 - In a checklist, a plain negative number is a minus and digits, perhaps with a point and more digits. So `-.5` and `-1e5` get a `'`.
-- There's one top group, which can't be moved or deleted. Groups with the same parent are listed by name, and may share one. A tidy's list tells namesakes apart by their parents, as in "Lisbon › Sales", so two with the same parent read alike, as they do in a checklist.
+- Two paths in a checklist also read the same if they differ only in extra spaces, the kind of space or line break, invisible characters, or whether an accented letter is one character or two. Capitals and accents do tell them apart, and so do look-alike letters of different scripts.
+- There's one top group, which can't be moved or deleted. Groups with the same parent are listed by name, and may share one. A tidy's list tells namesakes apart by their parents, as in "Lisbon › Sales", so two with the same parent read alike.
 - Spaces are trimmed from the ends of a text that's typed or edited. An imported text is kept exactly until then, and only an import can bring in a first line break. The forms refuse two settings whose names differ only in case, and an import accepts them.
 
 ## The rules, and how they're kept
@@ -63,10 +65,11 @@ These hold for every organization, with any pins and any branch. They don't show
 | A checklist has one row for each override that changes, with what it was and what it becomes, and no other row. Within a setting, writes come first, deepest first, and then removals, highest first. | The order of the settings and of ties is only tested. | checklist.stet |
 | Following a checklist in order changes no bottom-level or pinned value, even if you stop part of the way through. | The other system has to start with the same groups, defaults and overrides, and inherit as this one does. | checklist.stet |
 | In a checklist, an empty override never reads the same as an inherited value. | Only the Action column tells them apart, and its words are only tested. | checklist_file.stet |
+| No checklist is written in which a row's path reads the same as another group's. The check for that finds fault with no other checklist. | Spelling out a path, what counts as reading the same, which path the panel gives and that the button follows the check are only tested. | checklist_file.stet |
 | Each of the outline's cells has the right value, mark and pin, and in a preview no value changes without a mark. | That the outline asks for the right preview is only tested. | grid.stet |
 | No group is ever orphaned or inside itself, no override or pin outlives its group, and no two settings have exactly the same name. | | tree.stet, org.stet |
 
-The three rules about a checklist are proved for its rows before they're written as CSV. Writing the file is only tested. Mixing up two groups with the same path can change a value.
+The four rules about a checklist are proved for its rows before they're written as CSV. Writing the file is only tested.
 
 The next rules are about what the page's buttons and drags do to the organization that's open. They rest on Stet's model of a page, which is experimental. They don't say what's drawn, or that the browser manages to save a change.
 

@@ -27,6 +27,9 @@ li > :global(svg) { flex: none; width: 1rem; height: 1.5rem; color: var(--primar
 
 .from-start { justify-content: flex-start; }
 
+/* A long path scrolls, or it would push the buttons out of the panel. */
+.checklist-note { flex-basis: 100%; max-height: 6lh; margin: 0; overflow: auto; font-size: 0.8125rem; }
+
 /* A touch screen has larger buttons, and three of those would wrap on a small phone. */
 @media (max-width: 389px) {
   footer :global(button) { padding-inline: 0.75rem; font-size: 0.875rem; }

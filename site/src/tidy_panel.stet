@@ -55,6 +55,7 @@ pub view TidyPreview() {
     }
   </div>
   <footer class="panel-buttons">
+    if tidying.unclear_path is some(path) { <Namesakes path={path} remedy="rename one of them"/> }
     if not tidying.proposals.is_empty() { <ChecklistButton disabled={@after == @before}/> }
     <CancelButton label={if tidying.proposals.is_empty() { "Close" } else { "Cancel" }}/>
     if not tidying.proposals.is_empty() { <ApplyButton disabled={@after == @before}/> }
@@ -78,7 +79,15 @@ view ApplyButton(disabled: Bool) {
 view ChecklistButton(disabled: Bool = false) {
   claim never uses workspace.save
 
-  <button disabled={disabled} on.click={download_checklist()}>"Download checklist"</button>
+  <button disabled={disabled or tidying.unclear_path is not none} on.click={download_checklist()}>
+    "Download checklist"
+  </button>
+}
+
+view Namesakes(path: Str, remedy: Str) {
+  <p class="checklist-note warning" role="status">
+    "The checklist can't tell apart the groups at “"<bdi>{path}</bdi>"”. To download it, {remedy}."
+  </p>
 }
 
 fn download_checklist() {
@@ -104,6 +113,9 @@ pub view TidyResult() {
 
   // Done and Undo aren't where Apply was, so that a double click doesn't dismiss the list.
   <footer class="panel-buttons from-start">
+    if tidying.unclear_path is some(path) {
+      <Namesakes path={path} remedy="undo the tidy and then rename one of them"/>
+    }
     <button on.click={workspace.browse()}>"Done"</button>
     if tidying.is_latest_change {
       <button class="ghost" on.click={workspace.undo()}>"Undo tidy"</button>

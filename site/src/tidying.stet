@@ -45,8 +45,20 @@ pub live done: List<Report> = if @last_applied is some(last) and last.outcome ==
 // Later edits can lead back to a tidy's outcome, and Undo would then take back one of those.
 pub live is_latest_change = @last_applied?.revision == workspace.revision
 
-// The file for the tidy that's being previewed, or else for the one that was applied last.
+// A checklist is for the tidy that's being previewed, or else for the one that was applied last.
+pub live unclear_path: Text? = if workspace.activity is :tidying(_) {
+  checklist_file.unclear_path(workspace.org, @outcome)
+} else if @last_applied is some(last) {
+  checklist_file.unclear_path(last.untidy, last.outcome)
+} else {
+  none
+}
+
 pub fn checklist() -> Text {
+  if @unclear_path is not none {
+    panic("a checklist is only offered if each row means one group")
+  }
+
   if workspace.activity is :tidying(_) { return checklist_file.encode(workspace.org, @outcome) }
   last = @last_applied else panic("a checklist is only offered beside a tidy's steps")
   checklist_file.encode(last.untidy, last.outcome)

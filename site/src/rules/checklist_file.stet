@@ -47,6 +47,43 @@ spec fn means_one_group(tree: Tree, group: GroupId) -> Bool {
   }
 }
 
+// The Group of the first row that could mean more than one.
+pub fn unclear_path(before: Org, after: Org) -> Text? {
+  require before.settings.size == after.settings.size
+  claim (result is none) == is_clear(before, after)
+
+  unclear = unclear_groups(before.tree)
+  row = try checklist.rows(before, after).first_where(row => unclear.has(row.group))
+  whole_path(before.tree, row.group)
+}
+
+fn unclear_groups(tree: Tree) -> Set<GroupId> {
+  claim every id, _ in tree.groups { result.has(id) != means_one_group(tree, id) }
+
+  var first_with = Map<Text, GroupId>(), unclear = Set<GroupId>()
+  for id, _ in tree.groups {
+    invariant every path, first in first_with {
+      tree.has(first) and not _rest.has(first) and path == as_read(whole_path(tree, first))
+    }
+
+    invariant every done, _ in tree.groups {
+      _rest.has(done)
+        or (first_with.get(as_read(whole_path(tree, done))) is some(first)
+          and (first == done or (unclear.has(first) and unclear.has(done))))
+    }
+
+    invariant every found in unclear { not means_one_group(tree, found) }
+
+    first = first_with.get_or_insert(as_read(whole_path(tree, id)), id)
+    if first != id {
+      unclear.add(first)
+      unclear.add(id)
+    }
+  }
+
+  unclear
+}
+
 fn whole_path(tree: Tree, group: GroupId) -> Text {
   tree.path(group).map(id => tree.name(id)).join(" › ")
 }
