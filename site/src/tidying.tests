@@ -234,6 +234,22 @@ test "namesakes that no row could mean don't hold up a checklist" {
   expect download_rows(tab).size == 20
 }
 
+const download_now = "Download the checklist now. It isn't kept after a reload or another change."
+
+test "an applied tidy's list says to download its checklist now, and its preview doesn't" {
+  set_time_limit(120s)
+  tab = open_tab("/")
+  tab.click("Tidy")
+  expect not tab.is_visible(download_now)
+  rows = download_cells(tab)
+  tab.click("Apply tidy")
+  expect tab.texts(css("h2")) == ["35 → 23 overrides"] and footer_notes(tab) == [download_now]
+  tab.click("Done")
+  tab.click("Show what the tidy did")
+  expect footer_notes(tab) == [download_now]
+  expect rows.size == 21 and download_cells(tab) == rows
+}
+
 test "with no steps there's no checklist" {
   tab = open_tab("/")
   tidy_branch(tab, "Design")
