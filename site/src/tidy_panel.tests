@@ -132,6 +132,22 @@ test "whenever Undo tidy is offered, it brings back just what was there before t
   expect tab.texts(css("[role=treeitem]")) == untidy
 }
 
+test "however an applied tidy's list is reached, a warning is in view beside its download" {
+  set_time_limit(120s)
+  tab = open_tab("/")
+  tab.click("Tidy")
+  tab.click("Apply tidy")
+  take_detour(tab, Detour.all[each(0..Detour.all.size)])
+  tab.click("Show what the tidy did")
+  for (width, height) in [(1280, 800), (900, 400), (360, 740)] {
+    tab.resize(width, height)
+    warning = tab.bounding_box(css(".panel p", showing: "Download the checklist now."))
+    (button, list) = (tab.bounding_box("Download checklist"), tab.bounding_box(css(".panel-body")))
+    expect list.y + list.height <= warning.y and warning.y + warning.height <= F64(height)
+    expect (button.y - warning.y).abs() < warning.height + button.height
+  }
+}
+
 test "a step says which of two teams with one name it's about" {
   set_time_limit(120s)
   tab = open_tab("/")
