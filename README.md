@@ -31,6 +31,7 @@ It's written in Stet, whose pages are experimental. It has only been tried in Ch
 - **The outline's spare width goes first to the columns with the longest texts.** If there's none to spare, a long value is still cut short, and pointing at it shows the rest.
 - **Nothing is added inside a checklist's text.** A cell whose text starts with `=`, `+`, `-`, `@`, a tab or a line break gets one `'` in front, unless it's a plain negative number such as `-5` or `-1.5`. That row's Action names the marked columns, as in "Write an override (drop the first ' from After)". Every other text is exact, even one that starts with `'`. **This only stops formulas if the file is opened with commas as its only separator.** A spreadsheet may also show `007` as 7, unless its columns are imported as text.
 - **A checklist is unavailable if a row could mean either of two groups,** because its Group reads the same as another group's whole path. The panel gives the first such row's path, and asks you to rename one of them, or after Apply, to undo the tidy and then rename. Namesakes that no row could mean don't matter. They're still allowed, and tidying still works.
+- **An applied tidy's checklist isn't kept** after a reload or another change, even a pin. Wherever the list of what it did offers the download, it says so beside the button.
 - **Two limits remain.** If two tabs save within a few milliseconds, one change can be lost. And if a save can't be read, the page says so, and the next change sets that text aside in the browser's storage, but the page has no way to download it.
 
 ## Where the brief was silent

@@ -115,6 +115,10 @@ pub view TidyResult() {
   <footer class="panel-buttons from-start">
     if tidying.unclear_path is some(path) {
       <Namesakes path={path} remedy="undo the tidy and then rename one of them"/>
+    } else {
+      <p class="checklist-note">
+        "Download the checklist now. It isn't kept after a reload or another change."
+      </p>
     }
     <button on.click={workspace.browse()}>"Done"</button>
     if tidying.is_latest_change {
