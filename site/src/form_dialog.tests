@@ -1,5 +1,6 @@
-import test_tabs { css, role }
+import test_tabs { BrowserTab, css, role }
 import ./rules/org { Org }
+import ./rules/org_file
 import ./rules/tree { Tree }
 import ./steps { open_with, saved_org, select }
 
@@ -58,4 +59,50 @@ test "typing a letter and deleting it leaves a value or a default as it was" {
     tab.click("Save")
     expect saved_org(tab) == org
   }
+}
+
+fn open_with_two_banners(text: Str) -> BrowserTab {
+  var org = Org(Tree(1, "Top"))
+  org.add_setting("Banner", "Welcome")
+  for (id, team) in [(2, "A"), (3, "B")] {
+    org.add_group(id, 1, team)
+    org.set("Banner", id, :text(text))
+  }
+
+  open_with(org)
+}
+
+fn add_thanks(tab: BrowserTab, field: Str) {
+  tab.press_in(role(:field, field), "ctrl+End")
+  for key in ["enter", "T", "h", "a", "n", "k", "s", "."] { tab.press(key) }
+  tab.click("Save")
+}
+
+test "a value with Windows line breaks still tidies with its twin after an idle edit" {
+  set_time_limit(120s)
+  tab = open_with_two_banners("Staff only.\r\nCall 100.")
+  select(tab, "A")
+  tab.click("Change Banner")
+  tab.press("x")
+  tab.press("Backspace")
+  expect tab.is_visible("No group's value changes.")
+  tab.click("Save")
+  tab.click("Tidy")
+  expect tab.texts(css("h2")) == ["2 → 1 override"]
+}
+
+test "a line that's added to a value or a default gets the kind of break that it has" {
+  set_time_limit(120s)
+  (text, longer) = each(
+    ("Staff only.\r\nCall 100.", "Staff only.\r\nCall 100.\r\nThanks."),
+    ("Staff only.\nCall 100.", "Staff only.\nCall 100.\nThanks."),
+  )
+  tab = open_with(org_with(text))
+  tab.click(css(".values .change"))
+  add_thanks(tab, "New value")
+  tab.click(css(".headings .cell"))
+  add_thanks(tab, "Default")
+  tab.click("File")
+  tab.click("Export JSON")
+  expect org_file.decode(tab.downloads()[0].text()) == org_with(longer)
 }
