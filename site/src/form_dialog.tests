@@ -106,3 +106,47 @@ test "a line that's added to a value or a default gets the kind of break that it
   tab.click("Export JSON")
   expect org_file.decode(tab.downloads()[0].text()) == org_with(longer)
 }
+
+// Every text that a form can edit is this one.
+fn org_of_only(text: Str) -> Org {
+  var org = Org(Tree(1, text))
+  org.add_setting(text, text)
+  org.set(text, 1, :text(text))
+  org
+}
+
+fn type_first(tab: BrowserTab, field: Str) {
+  tab.press_in(role(:field, field), "ctrl+Home")
+  tab.press("!")
+}
+
+test "in every field, and with every kind of line break, an edit changes only what was edited" {
+  set_time_limit(120s)
+  text = ["one ", "", "\ttwo 😀", "three"].join(each("\r\n", "\n", "\r"))
+  tab = open_with(org_of_only(text))
+  for (opener, field) in [
+    ("Rename", "Name"),
+    (css(".headings .cell"), "Name"),
+    (css(".headings .cell"), "Default"),
+    (css(".values .change"), "New value"),
+  ] {
+    tab.click(opener)
+    type_first(tab, field)
+    tab.click("Save")
+  }
+
+  expect saved_org(tab) == org_of_only("!{text}")
+}
+
+test "another group's value keeps its line breaks when it's picked and then edited" {
+  set_time_limit(120s)
+  text = ["one", "two"].join(each("\r\n", "\n", "\r"))
+  tab = open_with(org_with(text))
+  select(tab, "Team")
+  tab.click(css(".values .change"))
+  tab.press_in("New value", "down")
+  tab.click(css("[role=option]"))
+  type_first(tab, "New value")
+  tab.click("Save")
+  expect saved_org(tab).settings[0].overrides.get(2) == some(:text("!{text}"))
+}
