@@ -32,6 +32,7 @@ It's written in Stet, whose pages are experimental. It has only been tried in Ch
 - **Nothing is added inside a checklist's text.** A cell whose text starts with `=`, `+`, `-`, `@`, a tab or a line break gets one `'` in front, unless it's a plain negative number such as `-5` or `-1.5`. That row's Action names the marked columns, as in "Write an override (drop the first ' from After)". Every other text is exact, even one that starts with `'`. **This only stops formulas if the file is opened with commas as its only separator.** A spreadsheet may also show `007` as 7, unless its columns are imported as text.
 - **A checklist is unavailable if a row could mean either of two groups,** because its Group reads the same as another group's whole path. The panel gives the first such row's path, and asks you to rename one of them, or after Apply, to undo the tidy and then rename. Namesakes that no row could mean don't matter. They're still allowed, and tidying still works.
 - **An applied tidy's checklist isn't kept** after a reload or another change, even a pin. Wherever the list of what it did offers the download, it says so beside the button.
+- **An edited text keeps its kind of line break,** for new breaks too, so one that's all CRLF stays CRLF. **One that mixes kinds gets LF throughout,** unless it's saved as it was.
 - **Two limits remain.** If two tabs save within a few milliseconds, one change can be lost. And if a save can't be read, the page says so, and the next change sets that text aside in the browser's storage, but the page has no way to download it.
 
 ## Where the brief was silent
@@ -42,7 +43,7 @@ These are open to the owner to change.
 - In a checklist, a plain negative number is a minus and digits, perhaps with a point and more digits. So `-.5` and `-1e5` get a `'`.
 - Two paths in a checklist also read the same if they differ only in extra spaces, the kind of space or line break, invisible characters, or whether an accented letter is one character or two. Capitals and accents do tell them apart, and so do look-alike letters of different scripts.
 - There's one top group, which can't be moved or deleted. Groups with the same parent are listed by name, and may share one. A tidy's list tells namesakes apart by their parents, as in "Lisbon › Sales", so two with the same parent read alike.
-- Spaces are trimmed from the ends of a text that's typed or edited. An imported text is kept exactly until then, and only an import can bring in a first line break. The forms refuse two settings whose names differ only in case, and an import accepts them.
+- Spaces are trimmed from the ends of a text that's typed or edited. An imported text is kept exactly until then, and only an import can bring in a first line break. Names keep their line breaks as values do, and a lone CR is kept as a CRLF is. The forms refuse two settings whose names differ only in case, and an import accepts them.
 
 ## The rules, and how they're kept
 
@@ -99,6 +100,7 @@ Besides what the tables name:
 - That work is either saved or said not to be, over drawn runs of two tabs with a full, cleared or damaged storage. That a save outlasts a killed browser was tried by hand, and the tests only check that it's in Stet's `:unsent` area.
 - That planning a tidy of 100,000 groups is quick, however many share a parent. Its time also grows with the outline's depth, and listing its steps with the square of their number.
 - That doing as a checklist row's Action says gives its exact texts, and that no cell starts a formula. Drawn names and values are read back with a CSV reader, and not with a spreadsheet.
+- That editing a name, a default or a value changes only what was edited, with each kind of line break.
 - That a checklist of 100,000 rows can be written, which took under a second.
 - All that the page draws, and that its buttons, forms and drags call the right rules. The largest organization that's tested in the page has 1,000 groups, 12 settings and 1,000 pins. At that size, without pins, previewing a tidy and applying one each took under a second, and scrolling under a drag was choppy. With 7,000 overrides, the preview took 2.5 seconds.
 

@@ -2,6 +2,7 @@
 import ./form_dialog { FormDialog }
 import ./rules/tree { GroupId, Name }
 import ./rules/typing
+import ./text_field { TextField }
 import ./workspace { name_of }
 
 pub view NewGroupForm(parent: GroupId) {
@@ -31,7 +32,7 @@ pub view RenameForm(group: GroupId) {
 
 view NameForm(title: Str, action_label: Str, initial: Str = "", on.save: Name) {
   var typed: Text = initial
-  live name = typing.meant(@typed, [initial])
+  live name = typing.meant(@typed, initial)
 
   <FormDialog
     title={title}
@@ -39,7 +40,7 @@ view NameForm(title: Str, action_label: Str, initial: Str = "", on.save: Name) {
     is_ready={not @name.is_blank()}
     on.save={on.save(@name)}
   >
-    <label>"Name" <input autofocus autocomplete="off" value={edit @typed}/></label>
+    <label>"Name" <TextField label="Name" original={initial} typed={edit @typed} autofocus/></label>
   </FormDialog>
 }
 

@@ -3,14 +3,15 @@ import unicode
 import ./form_dialog { FormDialog }
 import ./rules/setting { Setting }
 import ./rules/typing
+import ./text_field { TextField }
 import ./workspace
 
 pub view SettingForm(existing: Setting?) {
   var typed_name: Text = existing?.name else ""
   var typed_default: Text = existing?.default else ""
 
-  live name = typing.meant(@typed_name, [existing?.name else ""])
-  live default = typing.meant(@typed_default, [existing?.default else ""])
+  live name = typing.meant(@typed_name, existing?.name else "")
+  live default = typing.meant(@typed_default, existing?.default else "")
   live is_taken = existing?.name != @name and workspace.org.settings.any(other => {
     existing?.name != other.name and unicode.name_key(other.name) == unicode.name_key(@name)
   })
@@ -32,18 +33,21 @@ pub view SettingForm(existing: Setting?) {
     on.save={save()}
   >
     <label>
-      "Name" <input autofocus autocomplete="off" aria-invalid={@is_taken} value={edit @typed_name}/>
+      "Name"
+      <TextField
+        label="Name"
+        original={existing?.name else ""}
+        typed={edit @typed_name}
+        autofocus
+        is_invalid={@is_taken}
+      />
     </label>
     if @is_taken {
       <p class="danger" role="alert">"Another setting has that name."</p>
     }
     <label>
       "Default"
-      if typing.has_line_break(existing?.default else "") {
-        <textarea aria-label="Default" value={edit @typed_default}></textarea>
-      } else {
-        <input aria-label="Default" autocomplete="off" value={edit @typed_default}/>
-      }
+      <TextField label="Default" original={existing?.default else ""} typed={edit @typed_default}/>
       <small>"It applies wherever no group sets a value, and can't be empty."</small>
     </label>
     if existing is some(setting) {

@@ -20,10 +20,12 @@ table choice_for(own: Value?) -> Choice {
 pub view ValueForm(group: GroupId, setting: Setting) {
   var choice = choice_for(setting.overrides.get(group))
   var typed: Text = if setting.overrides.get(group) is some(:text(text)) { text } else { "" }
-  var is_multiline = typing.has_line_break(@typed)
+
+  // The text that the form last put in the field, which is the group's own or a suggestion.
+  var original = @typed
 
   live in_use = setting.texts()
-  live meant = typing.meant(@typed, @in_use)
+  live meant = typing.meant(@typed, @original, offered: @in_use)
 
   // A blank field could mean either empty or inherited, so the form waits to be told which.
   live is_ready = @choice != :text or not @meant.is_empty()
@@ -40,7 +42,11 @@ pub view ValueForm(group: GroupId, setting: Setting) {
   fn enter(text: Str) {
     @typed = text
     @choice = :text
-    if typing.has_line_break(text) { @is_multiline = true }
+  }
+
+  fn pick(text: Str) {
+    @original = text
+    enter(text)
   }
 
   fn save() {
@@ -64,7 +70,7 @@ pub view ValueForm(group: GroupId, setting: Setting) {
         />
       </Option>
       <Option label="Set a value" choice={:text} chosen={edit @choice}>
-        if @is_multiline {
+        if typing.has_line_break(@original) {
           <textarea
             aria-label="New value"
             autofocus
@@ -78,7 +84,7 @@ pub view ValueForm(group: GroupId, setting: Setting) {
             text={@typed}
             options={@suggestions}
             on.input={enter(value)}
-            on.pick={enter(value)}
+            on.pick={pick(value)}
           >
             view row(text) { <Chip setting={setting.name} value={:text(text)}/> }
           </combobox.Combobox>
