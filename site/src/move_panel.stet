@@ -15,8 +15,11 @@ pub view MovePanel(plan: Plan) {
     <header aria-live="polite">
       <div class="eyebrow">"Move preview"</div>
       <h2>
-        "{name_of(plan.group)} → "
-        if mover.move is some(move) { {name_of(move.parent)} } else { "…" }
+        <span class="moved">{name_of(plan.group)}</span>
+        <span class="arrow">" → "</span>
+        <span class="new-parent">
+          if mover.move is some(move) { {name_of(move.parent)} } else { "…" }
+        </span>
       </h2>
       <Verdict plan={plan}/>
     </header>

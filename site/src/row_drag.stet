@@ -77,7 +77,11 @@ pub view DragLabel() {
     style.--y="{@drag.pointer.y}px"
   >
     <b>
-      {name_of(plan.group)} if mover.move is some(move) { " → {name_of(move.parent)}" }
+      <span class="moved">{name_of(plan.group)}</span>
+      if mover.move is some(move) {
+        <span class="arrow">" → "</span>
+        <span class="new-parent">{name_of(move.parent)}</span>
+      }
     </b>
     if not (mover.effects.is_empty() and mover.pin_overrides.is_empty()) {
       <small>

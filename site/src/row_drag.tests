@@ -1,5 +1,6 @@
 import test_tabs { BrowserTab, css, open_blank_tab, open_tab, wait }
-import ./steps { group_names, name_cell, row, set_value, toggle_pin, totals, values }
+import ./rules/org_file
+import ./steps { group_names, name_cell, row, select, set_value, toggle_pin, totals, values }
 
 with test_tabs
 
@@ -147,4 +148,43 @@ test "a drop needn't wait for a pin that needs no override" {
   tab.pointer_up()
   expect ancestors(tab) == ["Northwind", "Americas", "Montréal"]
   expect values(tab)[2] == "Proxy hq.proxy Northwind pinned"
+}
+
+// Only where the parts are drawn shows this, since the page's text is in order either way.
+fn points_from_moved_to_parent(tab: BrowserTab, title: Str) -> Bool {
+  (moved, arrow, parent) = (
+    tab.bounding_box(css("{title} .moved")),
+    tab.bounding_box(css("{title} .arrow")),
+    tab.bounding_box(css("{title} .new-parent")),
+  )
+  middle = arrow.x + arrow.width / 2.0
+  moved.x + moved.width < middle and middle < parent.x
+}
+
+test "a move's arrow points at the new parent between Hebrew or Arabic names" {
+  set_time_limit(120s)
+  (moved, parent) = each(("תמיכה", "חיפה"), ("المبيعات", "دبي"))
+  tab = open_tab("/")
+  for (old_name, name) in [("Support", moved), ("Lisbon", parent)] {
+    select(tab, old_name)
+    tab.click("Rename")
+    tab.type("Name", name)
+    tab.click("Save")
+  }
+
+  select(tab, moved)
+  tab.click("Move…")
+  select(tab, parent)
+  expect tab.texts(css("h2")) == ["{moved} → {parent}"] and points_from_moved_to_parent(tab, "h2")
+  tab.click("Cancel")
+
+  hold(tab, moved, parent)
+  expect tab.texts(css(".drag-label b")) == ["{moved} → {parent}"]
+  expect points_from_moved_to_parent(tab, ".drag-label") and points_from_moved_to_parent(tab, "h2")
+  tab.pointer_up()
+  tab.click("Move")
+  tab.click("File")
+  tab.click("Export JSON")
+  tree = org_file.decode(tab.downloads()[0].text()).tree
+  expect tree.path(5).map(id => Text(tree.name(id))) == ["Northwind", "Europe", parent, moved]
 }

@@ -9,8 +9,19 @@ pub view TextField(
   is_invalid: Bool = false,
 ) {
   if typing.has_line_break(original) {
-    <textarea aria-label={label} aria-invalid={is_invalid} autofocus={autofocus} value={edit @typed}></textarea>
+    <textarea
+      aria-label={label}
+      aria-invalid={is_invalid}
+      autofocus={autofocus}
+      value={edit @typed}
+    ></textarea>
   } else {
-    <input aria-label={label} aria-invalid={is_invalid} autofocus={autofocus} autocomplete="off" value={edit @typed}/>
+    <input
+      aria-label={label}
+      aria-invalid={is_invalid}
+      autofocus={autofocus}
+      autocomplete="off"
+      value={edit @typed}
+    />
   }
 }
