@@ -1,6 +1,10 @@
 import test_tabs { BrowserTab, css, open_blank_tab, open_tab, wait }
+import ./rules/org { Org }
 import ./rules/org_file
-import ./steps { group_names, name_cell, row, select, set_value, toggle_pin, totals, values }
+import ./rules/tree { Tree }
+import ./steps {
+  group_names, name_cell, open_with, row, select, set_value, toggle_pin, totals, values,
+}
 
 with test_tabs
 
@@ -187,4 +191,34 @@ test "a move's arrow points at the new parent between Hebrew or Arabic names" {
   tab.click("Export JSON")
   tree = org_file.decode(tab.downloads()[0].text()).tree
   expect tree.path(5).map(id => Text(tree.name(id))) == ["Northwind", "Europe", parent, moved]
+}
+
+test "between any two names, the moved group is left of the arrow and its new parent is right" {
+  set_time_limit(120s)
+  names: List<Text> = [
+    "Sales",
+    "2 دبي",
+    "תמיכה IT",
+    "מחלקת התמיכה ".repeat(12),
+    // These turn the direction and never turn it back, or end a turn that they didn't start.
+    "\u{202e}Sales",
+    "\u{2067}חיפה",
+    "\u{2069}\u{202b}חיפה",
+  ]
+  var org = Org(Tree(-1, "Top"))
+  for id, name in names { org.add_group(id, -1, name) }
+  tab = open_with(org)
+  for moved in 0..names.size {
+    tab.point_at(css("[data-group='{moved}'] .clipped"), 10.0, 8.0)
+    tab.pointer_down()
+    for parent in 0..names.size {
+      if parent == moved { continue }
+      tab.point_at(css("[data-group='{parent}'] .clipped"), 10.0, 8.0)
+      expect points_from_moved_to_parent(tab, ".drag-label")
+      expect points_from_moved_to_parent(tab, "h2")
+    }
+
+    tab.press("escape")
+    tab.pointer_up()
+  }
 }
