@@ -33,6 +33,7 @@ It's written in Stet, whose pages are experimental. It has only been tried in Ch
 - **A checklist is unavailable if a row could mean either of two groups,** because its Group reads the same as another group's whole path. The panel gives the first such row's path, and asks you to rename one of them, or after Apply, to undo the tidy and then rename. Namesakes that no row could mean don't matter. They're still allowed, and tidying still works.
 - **An applied tidy's checklist isn't kept** after a reload or another change, even a pin. Wherever the list of what it did offers the download, it says so beside the button.
 - **An edited text keeps its kind of line break,** for new breaks too, so one that's all CRLF stays CRLF. **One that mixes kinds gets LF throughout,** unless it's saved as it was.
+- **A move's preview draws the moved group on the left,** and its new parent on the right, in any script. So does a drag's label.
 - **Two limits remain.** If two tabs save within a few milliseconds, one change can be lost. And if a save can't be read, the page says so, and the next change sets that text aside in the browser's storage, but the page has no way to download it.
 
 ## Where the brief was silent
@@ -101,6 +102,7 @@ Besides what the tables name:
 - That planning a tidy of 100,000 groups is quick, however many share a parent. Its time also grows with the outline's depth, and listing its steps with the square of their number.
 - That doing as a checklist row's Action says gives its exact texts, and that no cell starts a formula. Drawn names and values are read back with a CSV reader, and not with a spreadsheet.
 - That editing a name, a default or a value changes only what was edited, with each kind of line break.
+- That a move's arrow points from the moved group to its new parent, which is measured in Chromium.
 - That a checklist of 100,000 rows can be written, which took under a second.
 - All that the page draws, and that its buttons, forms and drags call the right rules. The largest organization that's tested in the page has 1,000 groups, 12 settings and 1,000 pins. At that size, without pins, previewing a tidy and applying one each took under a second, and scrolling under a drag was choppy. With 7,000 overrides, the preview took 2.5 seconds.
 

@@ -4,6 +4,7 @@ import icons { Icon }
 import extra/data_table
 import ./cancel_button { CancelButton }
 import ./chip { Chip }
+import ./move_title { MoveTitle }
 import ./mover
 import ./workspace { Plan, name_of, labels_of }
 
@@ -15,11 +16,7 @@ pub view MovePanel(plan: Plan) {
     <header aria-live="polite">
       <div class="eyebrow">"Move preview"</div>
       <h2>
-        <span class="moved">{name_of(plan.group)}</span>
-        <span class="arrow">" → "</span>
-        <span class="new-parent">
-          if mover.move is some(move) { {name_of(move.parent)} } else { "…" }
-        </span>
+        <MoveTitle moved={name_of(plan.group)} parent={mover.parent_name else "…"}/>
       </h2>
       <Verdict plan={plan}/>
     </header>

@@ -9,6 +9,7 @@ pub live plan: Plan? = if workspace.activity is :moving(planned) { planned } els
 
 // This is none until the plan has a parent that's both possible and new.
 pub live move: Move? = move_for(try @plan)
+pub live parent_name: Text? = name_of((try @move).parent)
 
 pub live effects: List<Effect> = match @move {
   some(move) if @carries => moving.averted_effects(workspace.org, move)

@@ -1,6 +1,7 @@
 // Dragging a row plans a move, and aims it at whichever row is under the pointer.
 import browser
 import extra/sortable/dragging
+import ./move_title { MoveTitle }
 import ./mover
 import ./rules/moving
 import ./rules/tree { GroupId }
@@ -76,13 +77,7 @@ pub view DragLabel() {
     style.--x="{@drag.pointer.x}px"
     style.--y="{@drag.pointer.y}px"
   >
-    <b>
-      <span class="moved">{name_of(plan.group)}</span>
-      if mover.move is some(move) {
-        <span class="arrow">" → "</span>
-        <span class="new-parent">{name_of(move.parent)}</span>
-      }
-    </b>
+    <b><MoveTitle moved={name_of(plan.group)} parent={mover.parent_name}/></b>
     if not (mover.effects.is_empty() and mover.pin_overrides.is_empty()) {
       <small>
         <kbd>"Shift"</kbd>
