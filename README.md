@@ -16,7 +16,7 @@ It's written in Stet, whose pages are experimental. It has only been tried in Ch
 - **Drag a row onto another** to move it there. The outline and the panel show what would change, and Shift switches between inheriting the new values and carrying the old ones. A move that doesn't carry still keeps each pinned value: working downwards, it writes the old value at each pin where it would change. A drop waits for you to choose if it needs such an override or changes a value, and is otherwise made at once. **Move…** does the same without dragging, and Escape cancels.
 - **Tidy** previews what it would lift, remove and add. Untick any setting to leave it alone, and then apply it. A pinned override stays where it is, and a pinned inherited value stays inherited, though perhaps from another level. The preview says how many more overrides would go without the pins. Press a group's name in its list to pin that value as it stands, and the tidy is planned again. Such a pin is saved at once, and outlasts Cancel.
 - **Tidy branch** does the same for just the selected group and everything inside it. Its preview still counts the whole organization's overrides.
-- **Download checklist,** in a tidy's preview or in the list of what it did, gives tidy-checklist.csv, for repeating the tidy in another system. It follows the branch, ticks and pins as they stand, changes and saves nothing, and is unavailable if there are no steps. Each override that's written, altered or removed has one row, with its Setting, its Group's whole path, and the group's own text Before and After, which is blank where it inherits. Settings come in the outline's order. Within each, writes and alterations come first, deepest group first, and then removals, highest group first, with ties in the outline's order. In that order, no bottom-level or pinned value changes, even part of the way through. The file is UTF-8 with a byte order mark, commas, CRLF and the usual quoting.
+- **Download checklist,** in a tidy's preview or in the list of what it did, gives tidy-checklist.csv, for repeating the tidy in another system. It follows the branch, ticks and pins as they stand, changes and saves nothing, and is unavailable if there are no steps, or if a row could mean either of two groups. Each override that's written, altered or removed has one row, with its Setting, its Group's whole path, and the group's own text Before and After, which is blank where it inherits. Settings come in the outline's order. Within each, writes and alterations come first, deepest group first, and then removals, highest group first, with ties in the outline's order. In that order, no bottom-level or pinned value changes, even part of the way through. The file is UTF-8 with a byte order mark, commas, CRLF and the usual quoting.
 - **Make it yours** by adding groups and settings, or by importing JSON from the folder menu, which also exports. In a file, a group with pins lists their settings, as in `"pinned": ["Proxy"]`. A name that's listed twice counts once, and an unknown one is refused. Click a column's heading to edit that setting. Ctrl+Z undoes up to 200 changes, until the page is reloaded or another tab makes a change.
 - **Every change is saved at once.** If the storage is full or has been cleared, or if saving would erase another tab's work, the tab keeps its work, says that it isn't saved, and asks before it closes. Two tabs' changes are never merged.
 
@@ -29,18 +29,24 @@ It's written in Stet, whose pages are experimental. It has only been tried in Ch
 - **The count of what would go without the pins is for the same branch and ticks.** A setting with no steps has no tick, so it always counts.
 - **Each pin is a step of its own for Undo.** As with any Undo, taking one back closes the preview.
 - **The outline's spare width goes first to the columns with the longest texts.** If there's none to spare, a long value is still cut short, and pointing at it shows the rest.
+- **A checklist has a fifth column, Action,** which says what to do, as in "Write an empty override" or "Remove the override". An empty override has no text, so its Before or After is blank, as an inherited value's is, and the Action keeps the two distinct.
 - **Nothing is added inside a checklist's text.** A cell whose text starts with `=`, `+`, `-`, `@`, a tab or a line break gets one `'` in front, unless it's a plain negative number such as `-5` or `-1.5`. That row's Action names the marked columns, as in "Write an override (drop the first ' from After)". Every other text is exact, even one that starts with `'`. **This only stops formulas if the file is opened with commas as its only separator.** A spreadsheet may also show `007` as 7, unless its columns are imported as text.
 - **A checklist is unavailable if a row could mean either of two groups,** because its Group reads the same as another group's whole path. The panel gives the first such row's path, and asks you to rename one of them, or after Apply, to undo the tidy and then rename. Namesakes that no row could mean don't matter. They're still allowed, and tidying still works.
 - **An applied tidy's checklist isn't kept** after a reload or another change, even a pin. Wherever the list of what it did offers the download, it says so beside the button.
 - **An edited text keeps its kind of line break,** for new breaks too, so one that's all CRLF stays CRLF. **One that mixes kinds gets LF throughout,** unless it's saved as it was.
 - **A move's preview draws the moved group on the left,** and its new parent on the right, in any script. So does a drag's label.
-- **Two limits remain.** If two tabs save within a few milliseconds, one change can be lost. And if a save can't be read, the page says so, and the next change sets that text aside in the browser's storage, but the page has no way to download it.
+- **"No server" allows a static web host,** so the page needn't open from a file, and it doesn't.
+- **These limits remain:**
+  - If two tabs save within a few milliseconds, one change can be lost.
+  - If a save can't be read, the page says so, and the next change sets that text aside in the browser's storage, but the page has no way to download it.
+  - A group called Default reads like a setting's default under "Comes from".
+  - Forced colors leave only bold type to mark an override.
+  - The advice after a cleared storage can go stale once another tab saves.
 
 ## Where the brief was silent
 
 These are open to the owner to change.
 
-- In a checklist, an empty override has no text, so its Before or After is blank, as an inherited value's is. To keep the two distinct, a fifth column, Action, says what to do, as in "Write an empty override" or "Remove the override".
 - In a checklist, a plain negative number is a minus and digits, perhaps with a point and more digits. So `-.5` and `-1e5` get a `'`.
 - Two paths in a checklist also read the same if they differ only in extra spaces, the kind of space or line break, invisible characters, or whether an accented letter is one character or two. Capitals and accents do tell them apart, and so do look-alike letters of different scripts.
 - There's one top group, which can't be moved or deleted. Groups with the same parent are listed by name, and may share one. A tidy's list tells namesakes apart by their parents, as in "Lisbon › Sales", so two with the same parent read alike.
