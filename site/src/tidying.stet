@@ -45,11 +45,14 @@ pub live done: List<Report> = if @last_applied is some(last) and last.outcome ==
 // Later edits can lead back to a tidy's outcome, and Undo would then take back one of those.
 pub live is_latest_change = @last_applied?.revision == workspace.revision
 
+// This reads every group's whole path, so it's kept from one tick to the next.
+live unclear_groups = checklist_file.unclear_groups(workspace.org.tree)
+
 // A checklist is for the tidy that's being previewed, or else for the one that was applied last.
 pub live unclear_path: Text? = if workspace.activity is :tidying(_) {
-  checklist_file.unclear_path(workspace.org, @outcome)
+  checklist_file.unclear_path(workspace.org, @outcome, @unclear_groups)
 } else if @last_applied is some(last) {
-  checklist_file.unclear_path(last.untidy, last.outcome)
+  checklist_file.unclear_path(last.untidy, last.outcome, checklist_file.unclear_groups(last.untidy.tree))
 } else {
   none
 }

@@ -48,17 +48,22 @@ spec fn means_one_group(tree: Tree, group: GroupId) -> Bool {
 }
 
 // The Group of the first row that could mean more than one.
-pub fn unclear_path(before: Org, after: Org) -> Text? {
+pub fn unclear_path(before: Org, after: Org, unclear: Set<GroupId>) -> Text? {
   require before.settings.size == after.settings.size
+  proved require has_unclear_groups(unclear, before.tree)
   claim (result is none) == is_clear(before, after)
 
-  unclear = unclear_groups(before.tree)
+  if unclear.is_empty() { return none }
   row = try checklist.rows(before, after).first_where(row => unclear.has(row.group))
   whole_path(before.tree, row.group)
 }
 
-fn unclear_groups(tree: Tree) -> Set<GroupId> {
-  claim every id, _ in tree.groups { result.has(id) != means_one_group(tree, id) }
+pub spec fn has_unclear_groups(found: Set<GroupId>, tree: Tree) -> Bool {
+  every id, _ in tree.groups { found.has(id) != means_one_group(tree, id) }
+}
+
+pub fn unclear_groups(tree: Tree) -> Set<GroupId> {
+  claim has_unclear_groups(result, tree)
 
   var first_with = Map<Text, GroupId>(), unclear = Set<GroupId>()
   for id, _ in tree.groups {

@@ -128,7 +128,8 @@ test "doing as a row's Action says gives its exact texts, and no cell starts a f
 fn unclear_among(groups: [(GroupId, Str)], changed: [GroupId]) -> Text? {
   var tree = Tree(0, "Top")
   for at, (parent, name) in groups { tree.add(at + 1, parent, name) }
-  unclear_path(Org(tree, [setting_of(changed.map(id => (id, "d")))]), Org(tree, [setting_of([])]))
+  before = Org(tree, [setting_of(changed.map(id => (id, "d")))])
+  unclear_path(before, Org(tree, [setting_of([])]), unclear_groups(tree))
 }
 
 test "a row is unclear if its whole path is another group's, however that comes about" {
@@ -162,5 +163,5 @@ test "a checklist of 100,000 rows is written within the time limit" {
   var repeated = setting_of([])
   for id in 0..100_000 { repeated.set(id, :text("d")) }
   (before, after) = (Org(tree, [repeated]), Org(tree, [setting_of([])]))
-  expect unclear_path(before, after) is none and encode(before, after).lines().size == 100_001
+  expect unclear_groups(tree).is_empty() and encode(before, after).lines().size == 100_001
 }
