@@ -74,7 +74,7 @@ These hold for every organization, with any pins and any branch. They don't show
 | A checklist has one row for each override that changes, with what it was and what it becomes, and no other row. Within a setting, writes come first, deepest first, and then removals, highest first. | The order of the settings and of ties is only tested. | checklist.stet |
 | Following a checklist in order changes no bottom-level or pinned value, even if you stop part of the way through. | The other system has to start with the same groups, defaults and overrides, and inherit as this one does. | checklist.stet |
 | In a checklist, an empty override never reads the same as an inherited value. | Only the Action column tells them apart, and its words are only tested. | checklist_file.stet |
-| No checklist is written in which a row's path reads the same as another group's. The check for that finds fault with no other checklist. | Spelling out a path, what counts as reading the same, which path the panel gives and that the button follows the check are only tested. | checklist_file.stet |
+| The check for namesakes objects to a checklist if a row's path reads the same as another group's, and never otherwise. | Spelling out a path, what counts as reading the same, and which path the panel gives are only tested. | checklist_file.stet |
 | Each of the outline's cells has the right value, mark and pin, and in a preview no value changes without a mark. | That the outline asks for the right preview is only tested. | grid.stet |
 | No group is ever orphaned or inside itself, no override or pin outlives its group, and no two settings have exactly the same name. | | tree.stet, org.stet |
 
@@ -96,6 +96,8 @@ The next rules are about what the page's buttons and drags do to the organizatio
 
 **A tidy never increases the number of overrides.** The planner that proposes an arrangement isn't proved. So each time, tidy.stet counts the proposal's overrides, and leaves the setting as it was unless there are fewer. The claims about the count, in tidy.stet and tidying.stet, hold only because of that check. They show that no tidy gets around it.
 
+**No checklist is written with a row that could mean two groups.** tidying.stet panics instead if the check for namesakes objects, and it's proved that nothing gets around that. That the button is then unavailable is only tested.
+
 ### Only tested
 
 Besides what the tables name:
@@ -109,7 +111,7 @@ Besides what the tables name:
 - That doing as a checklist row's Action says gives its exact texts, and that no cell starts a formula. Drawn names and values are read back with a CSV reader, and not with a spreadsheet.
 - That editing a name, a default or a value changes only what was edited, with each kind of line break.
 - That a move's arrow points from the moved group to its new parent, which is measured in Chromium.
-- That a checklist of 100,000 rows can be written, which took under a second.
+- That a checklist of 100,000 rows can be written, which took under a second. In the page, looking for namesakes added 0.2 seconds to a preview of 20,000 groups, and 1.5 seconds to one of an outline 1,500 levels deep.
 - All that the page draws, and that its buttons, forms and drags call the right rules. The largest organization that's tested in the page has 1,000 groups, 12 settings and 1,000 pins. At that size, without pins, previewing a tidy and applying one each took under a second, and scrolling under a drag was choppy. With 7,000 overrides, the preview took 2.5 seconds.
 
 ## The code

@@ -52,7 +52,11 @@ live unclear_groups = checklist_file.unclear_groups(workspace.org.tree)
 pub live unclear_path: Text? = if workspace.activity is :tidying(_) {
   checklist_file.unclear_path(workspace.org, @outcome, @unclear_groups)
 } else if @last_applied is some(last) {
-  checklist_file.unclear_path(last.untidy, last.outcome, checklist_file.unclear_groups(last.untidy.tree))
+  checklist_file.unclear_path(
+    last.untidy,
+    last.outcome,
+    checklist_file.unclear_groups(last.untidy.tree),
+  )
 } else {
   none
 }
