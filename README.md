@@ -42,6 +42,7 @@ It's written in Stet, whose pages are experimental. It has only been tried in Ch
   - A group called Default reads like a setting's default under "Comes from".
   - Forced colors leave only bold type to mark an override.
   - The advice after a cleared storage can go stale once another tab saves.
+  - After Apply, the advice to undo the tidy and rename remains even if another tab has cleared the history.
 
 ## Where the brief was silent
 
