@@ -1,10 +1,9 @@
 import random
 import test_tabs { becomes_true, css, open_tab }
 import ./rules/org { Org }
-import ./rules/org_file
 import ./rules/setting { Value }
 import ./rules/tree { Tree }
-import ./steps { group_names, name_cell, open_with, saved_org, select, totals }
+import ./steps { group_names, hold, open_with, plan_move, saved_org, totals }
 
 with test_tabs
 
@@ -31,12 +30,9 @@ fn large_org() -> Org {
 
 test "a large organization scrolls under a drag, and can be tidied" {
   set_time_limit(120s)
-  tab = open_tab("/")
-  tab.store(:unsent, "organization", org_file.encode(large_org()))
+  tab = open_with(large_org())
   expect totals(tab).starts_with("1,000 groups")
-  tab.point_at(name_cell("Group 11"), 10.0, 8.0)
-  tab.pointer_down()
-  tab.point_at(name_cell("Group 12"), 10.0, 8.0)
+  hold(tab, "Group 11", "Group 12")
   box = tab.bounding_box(css(".scroller"))
   tab.point_at(css(".scroller"), 200.0, box.height - 4.0)
   expect group_names(tab).has("Group 12") and not group_names(tab).has("Group 17")
@@ -56,9 +52,7 @@ test "a large organization with many pins can be moved and tidied, and keeps the
   var org = large_org()
   for id in 0..1000 { org.set_pin("Setting {id % 12}", id, true) }
   tab = open_with(org)
-  select(tab, "Group 11")
-  tab.click("Move…")
-  select(tab, "Group 12")
+  plan_move(tab, "Group 11", "Group 12")
   tab.click("Move")
   for opener in ["Tidy branch", "Tidy"] {
     tab.click(opener)

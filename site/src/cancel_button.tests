@@ -1,5 +1,5 @@
 import test_tabs { BrowserTab, css, open_tab }
-import ./steps { select, set_value, totals }
+import ./steps { plan_move, select, set_value, totals }
 
 with test_tabs
 
@@ -12,8 +12,7 @@ fn begin(tab: BrowserTab, pending: Pending) {
       tab.click("Tidy Proxy")
     }
     :carrying_move => {
-      tab.click("Move…")
-      select(tab, "Berlin")
+      plan_move(tab, "Support", "Berlin")
       tab.click("Carry the old values")
     }
     :new_value => {

@@ -1,32 +1,25 @@
 import json
-import test_tabs { BrowserTab, css, open_tab }
+import test_tabs { open_tab }
 import ./rules/org { Org }
 import ./rules/org_file
 import ./rules/tree { Tree }
-import ./steps { group_names, row, set_value, toggle_pin, totals }
+import ./steps {
+  drop_file, export_json, group_names, import_json, pick_from_file_menu, row, set_value, toggle_pin,
+  totals,
+}
 
 with test_tabs
-
-fn pick(tab: BrowserTab, item: Str) {
-  tab.click("File")
-  tab.click(item)
-}
-
-fn drop(tab: BrowserTab, name: Str, contents: [u8]) {
-  tab.add_file(name, "application/json", contents)
-  tab.drop_files(css(".drop-zone"), [name])
-}
 
 test "what's exported can be imported again, after starting from scratch" {
   tab = open_tab("/")
   set_value(tab, "Support", "Language", "Spanish")
-  pick(tab, "Export JSON")
-  pick(tab, "Start from scratch…")
+  exported = export_json(tab)
+  pick_from_file_menu(tab, "Start from scratch…")
   tab.click("Replace")
   expect totals(tab) == "1 group · 0 overrides" and tab.is_visible("There are no settings yet.")
 
-  pick(tab, "Import JSON…")
-  drop(tab, "settings.json", tab.downloads()[0].body)
+  pick_from_file_menu(tab, "Import JSON…")
+  drop_file(tab, "settings.json", exported)
   expect tab.is_visible("Northwind (22 groups) will replace My organization (1 group).")
   tab.click("Replace")
   expect totals(tab) == "22 groups · 36 overrides" and group_names(tab).size == 22
@@ -40,26 +33,25 @@ test "a pin is exported under its setting's new name, and refused under the old 
   tab.click("Edit the Proxy setting")
   tab.type("Name", "Gateway")
   tab.click("Save")
-  pick(tab, "Export JSON")
-  exported = tab.downloads()[0].text()
+  exported = export_json(tab)
   var file = json.decode<org_file.OrgFile>(exported)
   expect json.encode(file).contains(
     `"name":"Finance","overrides":{"Time zone":"CET","Screen lock":"5 min"},"pinned":["Gateway"]`
   )
 
   toggle_pin(tab, "Finance", "Gateway")
-  pick(tab, "Import JSON…")
+  pick_from_file_menu(tab, "Import JSON…")
   for edit entry in file.groups {
     if entry.name == "Finance" { entry.pinned = ["Proxy"] }
   }
 
-  drop(tab, "stale.json", json.encode(file))
+  drop_file(tab, "stale.json", json.encode(file))
   expect tab.is_disabled("Replace")
     and tab.is_visible(
       "That file can't be imported. Finance pins “Proxy”, which isn't one of the file's settings."
     )
 
-  drop(tab, "settings.json", exported)
+  drop_file(tab, "settings.json", exported)
   tab.click("Replace")
   expect totals(tab) == "22 groups · 35 overrides · 1 pin"
   expect row(tab, "Finance")[2] == "Gateway: eu.proxy (inherited, pinned)"
@@ -67,10 +59,10 @@ test "a pin is exported under its setting's new name, and refused under the old 
 
 test "a bad file says what's wrong, and takes the place of a good one" {
   tab = open_tab("/")
-  pick(tab, "Import JSON…")
-  drop(tab, "good.json", `{"defaults": {}, "groups": [{"id": 7, "name": "Acme"}]}`)
+  pick_from_file_menu(tab, "Import JSON…")
+  drop_file(tab, "good.json", `{"defaults": {}, "groups": [{"id": 7, "name": "Acme"}]}`)
   expect not tab.is_disabled("Replace")
-  drop(tab, "bad.json", `{"defaults": {}, "groups": []}`)
+  drop_file(tab, "bad.json", `{"defaults": {}, "groups": []}`)
   expect tab.is_visible("That file can't be imported. Exactly one group has to have no parent.")
   expect tab.is_disabled("Replace")
 }
@@ -78,10 +70,10 @@ test "a bad file says what's wrong, and takes the place of a good one" {
 test "loading the sample asks first, and can be undone" {
   tab = open_tab("/")
   set_value(tab, "Support", "Language", "Spanish")
-  pick(tab, "Load the sample…")
+  pick_from_file_menu(tab, "Load the sample…")
   tab.click("Cancel")
   expect totals(tab) == "22 groups · 36 overrides"
-  pick(tab, "Load the sample…")
+  pick_from_file_menu(tab, "Load the sample…")
   tab.click("Replace")
   expect totals(tab) == "22 groups · 35 overrides"
   tab.click("Undo")
@@ -102,18 +94,15 @@ test "awkward names, ids and values outlast an import, a reload and an export" {
   }
 
   tab = open_tab("/")
-  pick(tab, "Import JSON…")
-  drop(tab, "awkward.json", org_file.encode(org))
-  tab.click("Replace")
+  import_json(tab, org_file.encode(org))
   tab.reload()
-  pick(tab, "Export JSON")
-  expect org_file.decode(tab.downloads()[0].text()) == org
+  expect org_file.decode(export_json(tab)) == org
 }
 
 test "the question about starting over goes once another tab has made a change" {
   set_time_limit(120s)
   (first, second) = (open_tab("/"), open_tab("/"))
-  pick(first, "Start from scratch…")
+  pick_from_file_menu(first, "Start from scratch…")
   expect first.is_visible("Replace Northwind?")
   set_value(second, "Support", "Language", "Spanish")
   expect not first.is_visible("Replace Northwind?")

@@ -2,7 +2,7 @@ import test_tabs { BrowserTab, css, role }
 import ./rules/org { Org }
 import ./rules/org_file
 import ./rules/tree { Tree }
-import ./steps { open_with, saved_org, select }
+import ./steps { export_json, open_with, saved_org, select }
 
 with test_tabs
 
@@ -102,9 +102,7 @@ test "a line that's added to a value or a default gets the kind of break that it
   add_thanks(tab, "New value")
   tab.click(css(".headings .cell"))
   add_thanks(tab, "Default")
-  tab.click("File")
-  tab.click("Export JSON")
-  expect org_file.decode(tab.downloads()[0].text()) == org_with(longer)
+  expect org_file.decode(export_json(tab)) == org_with(longer)
 }
 
 // Every text that a form can edit is this one.

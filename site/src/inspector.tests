@@ -1,5 +1,5 @@
-import test_tabs { css, open_blank_tab, open_tab }
-import ./steps { row, select, set_value, toggle_pin, totals, values }
+import test_tabs { css, open_tab }
+import ./steps { ancestors, open_on_phone, row, select, set_value, toggle_pin, totals, values }
 
 with test_tabs
 
@@ -14,7 +14,7 @@ test "selecting a row shows every value and where it came from" {
     "Login banner Staff only Northwind",
   ]
 
-  expect tab.texts(css("nav button")) == ["Northwind", "Americas", "Austin"]
+  expect ancestors(tab) == ["Northwind", "Americas", "Austin"]
   tab.click(css("nav button", text: "Americas"))
   expect values(tab)[0] == "Time zone Eastern Set here"
 }
@@ -89,10 +89,8 @@ test "an edit to the default, above the pin or at it changes a pinned value, and
 test "a short value keeps to one line, and the buttons beside it fit, even on a phone" {
   set_time_limit(120s)
   window = each(1280, 390, 360)
-  tab = open_blank_tab()
-  if window < 1280 { tab.add_touch_screen() }
+  tab = if window < 1280 { open_on_phone(window, 1600) } else { open_tab("/") }
   tab.resize(window, 1600)
-  tab.visit("/")
   select(tab, "Europe")
   expect values(tab)[4] == "Login banner GDPR note Set here"
   chips = tab.bounding_boxes(css(".values .value"))

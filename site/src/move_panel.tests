@@ -1,13 +1,7 @@
 import test_tabs { BrowserTab, css, open_tab }
-import ./steps { row, select, set_value, toggle_pin, totals, values }
+import ./steps { ancestors, plan_move, row, select, set_value, toggle_pin, totals, values }
 
 with test_tabs
-
-fn plan_move(tab: BrowserTab, group: Str, parent: Str) {
-  select(tab, group)
-  tab.click("Move…")
-  select(tab, parent)
-}
 
 fn verdict(tab: BrowserTab) -> Text { tab.texts(css(".verdict"))[0] }
 
@@ -46,7 +40,7 @@ test "a move that carries its values keeps them all, even a default" {
 
   tab.click("Move")
   expect tab.is_visible("Moved Support into Berlin. No value changed.")
-  expect tab.texts(css("nav button")) == ["Northwind", "Europe", "Berlin"]
+  expect ancestors(tab) == ["Northwind", "Europe", "Berlin"]
   expect totals(tab) == "22 groups · 39 overrides"
   expect values(tab) == [
     "Time zone Central Set here",

@@ -1,7 +1,7 @@
 import test_tabs { css, open_tab }
 import ./rules/org { Org }
 import ./rules/sample
-import ./steps { group_names, open_with, row, totals }
+import ./steps { group_names, open_with, row, row_part, sample_id, totals }
 
 with test_tabs
 
@@ -38,8 +38,8 @@ test "the spare width goes to a column that needs it, and cells stay under their
   set_time_limit(120s)
   (proxy, window) = ("https://proxy.eu.example.com:8080", each(1440, 1520, 2400))
   var org = sample.northwind()
-  org.set("Proxy", 4, :text(proxy))
-  org.set_pin("Proxy", 4, true)
+  org.set("Proxy", sample_id("Platform"), :text(proxy))
+  org.set_pin("Proxy", sample_id("Platform"), true)
   tab = open_with(org)
   tab.resize(window, 900)
   expect not tab.overflows_horizontally(css(".sheet [title='{proxy}']"))
@@ -62,8 +62,8 @@ test "the spare width goes to a column that needs it, and cells stay under their
 
 test "a long name still gets the width that the values don't need" {
   var org = sample.northwind()
-  org.rename_group(4, "Platform and developer infrastructure")
+  org.rename_group(sample_id("Platform"), "Platform and developer infrastructure")
   tab = open_with(org)
   tab.resize(1440, 900)
-  expect not tab.overflows_horizontally(css("[data-group='4'] .clipped"))
+  expect not tab.overflows_horizontally(row_part(sample_id("Platform"), ".clipped"))
 }

@@ -1,29 +1,21 @@
-import test_tabs { BrowserTab, css, open_blank_tab, open_tab, wait }
+import test_tabs { BrowserTab, css, open_tab, wait }
 import ./rules/org { Org }
 import ./rules/org_file
 import ./rules/tree { Tree }
 import ./steps {
-  group_names, name_cell, open_with, row, select, set_value, toggle_pin, totals, values,
+  add_group, ancestors, export_json, group_names, hold, name_cell, open_on_phone, open_with,
+  plan_move, point_at_group, rename, row, row_part, sample_id, set_value, toggle_pin, totals,
+  values,
 }
 
 with test_tabs
-
-fn drag_over(tab: BrowserTab, group: Str) { tab.point_at(name_cell(group), 10.0, 8.0) }
-
-fn hold(tab: BrowserTab, group: Str, over: Str) {
-  drag_over(tab, group)
-  tab.pointer_down()
-  drag_over(tab, over)
-}
-
-fn ancestors(tab: BrowserTab) -> List<Text> { tab.texts(css("nav button")) }
 
 test "the preview follows the drag, and a drop that changes values waits to be confirmed" {
   tab = open_tab("/")
   hold(tab, "Support", "Tokyo")
   expect tab.is_visible("2 values would change.")
   expect row(tab, "Support")[1] == "Language: Japanese (would change)"
-  drag_over(tab, "Berlin")
+  point_at_group(tab, "Berlin")
   expect tab.texts(css(".drag-label b")) == ["Support → Berlin"]
   tab.pointer_up()
   expect tab.is_visible("4 values would change.") and tab.is_disabled("Undo")
@@ -51,7 +43,7 @@ test "a second Shift goes back to inheriting, and a drop that changes nothing ne
   tab.press("Shift")
   tab.press("Shift")
   expect tab.is_checked("Inherit the new values")
-  drag_over(tab, "Montréal")
+  point_at_group(tab, "Montréal")
   tab.pointer_up()
   expect ancestors(tab) == ["Northwind", "Americas", "Montréal"]
 }
@@ -61,7 +53,7 @@ test "a drag comes to nothing after Escape, or inside itself, or outside the out
   hold(tab, "Austin", "Tokyo")
   match each(0..3) {
     0 => tab.press("escape")
-    1 => drag_over(tab, "Support")
+    1 => point_at_group(tab, "Support")
     else => tab.point_at(css("h1"), 5.0, 5.0)
   }
 
@@ -81,7 +73,7 @@ test "an undo ends a drag" {
 
 test "a closed branch opens when a row is held over it" {
   tab = open_tab("/")
-  tab.click(css("[data-group='15'] .tree-arrow"))
+  tab.click(row_part(sample_id("Europe"), ".tree-arrow"))
   expect not group_names(tab).has("Berlin")
   hold(tab, "Support", "Europe")
   wait(1s)
@@ -89,10 +81,7 @@ test "a closed branch opens when a row is held over it" {
 }
 
 test "a finger rests on a row to drag it, and the choice to carry comes after the drop" {
-  tab = open_blank_tab()
-  tab.add_touch_screen()
-  tab.resize(390, 800)
-  tab.visit("/")
+  tab = open_on_phone(390, 800)
   tab.finger_down(name_cell("Platform"), 10.0, 8.0)
   wait(600ms)
   tab.finger_move(name_cell("Montréal"), 10.0, 8.0)
@@ -118,13 +107,11 @@ test "the outline keeps the pointer during a drag, so that nothing else reacts t
 
 test "a group that goes between the press and the drag isn't lifted" {
   tab = open_tab("/")
-  tab.click("Add group")
-  tab.type("Name", "Africa")
-  tab.press("enter")
-  drag_over(tab, "Africa")
+  add_group(tab, "Africa")
+  point_at_group(tab, "Africa")
   tab.pointer_down()
   tab.press("ctrl+z")
-  drag_over(tab, "Tokyo")
+  point_at_group(tab, "Tokyo")
   expect tab.count(css(".drag-label")) == 0 and tab.texts(css("h2")) == ["Northwind"]
 }
 
@@ -169,16 +156,9 @@ test "a move's arrow points at the new parent between Hebrew or Arabic names" {
   set_time_limit(120s)
   (moved, parent) = each(("תמיכה", "חיפה"), ("المبيعات", "دبي"))
   tab = open_tab("/")
-  for (old_name, name) in [("Support", moved), ("Lisbon", parent)] {
-    select(tab, old_name)
-    tab.click("Rename")
-    tab.type("Name", name)
-    tab.click("Save")
-  }
-
-  select(tab, moved)
-  tab.click("Move…")
-  select(tab, parent)
+  rename(tab, "Support", moved)
+  rename(tab, "Lisbon", parent)
+  plan_move(tab, moved, parent)
   expect tab.texts(css("h2")) == ["{moved} → {parent}"] and points_from_moved_to_parent(tab, "h2")
   tab.click("Cancel")
 
@@ -187,10 +167,9 @@ test "a move's arrow points at the new parent between Hebrew or Arabic names" {
   expect points_from_moved_to_parent(tab, ".drag-label") and points_from_moved_to_parent(tab, "h2")
   tab.pointer_up()
   tab.click("Move")
-  tab.click("File")
-  tab.click("Export JSON")
-  tree = org_file.decode(tab.downloads()[0].text()).tree
-  expect tree.path(5).map(id => Text(tree.name(id))) == ["Northwind", "Europe", parent, moved]
+  tree = org_file.decode(export_json(tab)).tree
+  expect tree.path(sample_id("Support")).map(id => Text(tree.name(id)))
+    == ["Northwind", "Europe", parent, moved]
 }
 
 test "between any two names, the moved group is left of the arrow and its new parent is right" {
@@ -209,11 +188,11 @@ test "between any two names, the moved group is left of the arrow and its new pa
   for id, name in names { org.add_group(id, -1, name) }
   tab = open_with(org)
   for moved in 0..names.size {
-    tab.point_at(css("[data-group='{moved}'] .clipped"), 10.0, 8.0)
+    tab.point_at(row_part(moved, ".clipped"), 10.0, 8.0)
     tab.pointer_down()
     for parent in 0..names.size {
       if parent == moved { continue }
-      tab.point_at(css("[data-group='{parent}'] .clipped"), 10.0, 8.0)
+      tab.point_at(row_part(parent, ".clipped"), 10.0, 8.0)
       expect points_from_moved_to_parent(tab, ".drag-label")
       expect points_from_moved_to_parent(tab, "h2")
     }

@@ -1,7 +1,7 @@
 import random
 import test_tabs { BrowserTab, TabStorageArea, css, open_blank_tab, open_tab, role }
 import ./rules/tree { Tree }
-import ./steps { group_names, open_with, row, set_value, totals }
+import ./steps { add_group, group_names, open_with, row, set_value, totals }
 
 with test_tabs
 
@@ -102,12 +102,6 @@ test "the warning goes once a later change has been saved" {
 }
 
 type Event = edit_saved | edit_unsaved | unheard_save | damage | reload
-
-fn add_group(tab: BrowserTab, name: Str) {
-  tab.click("Add group")
-  tab.type("Name", name)
-  tab.press("enter")
-}
 
 fn stored_file(tab: BrowserTab) -> OrgFile? {
   org_file.read_saved(try tab.stored(:unsent, "organization"))

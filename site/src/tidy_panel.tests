@@ -2,7 +2,7 @@ import test_tabs { BrowserTab, css, open_tab }
 import ./rules/org { Org }
 import ./rules/tree { Tree }
 import ./steps {
-  open_with, row, saved_org, select, set_value, tidy_branch, toggle_pin, totals, values,
+  open_with, rename, row, saved_org, select, set_value, tidy_branch, toggle_pin, totals, values,
 }
 
 with test_tabs
@@ -151,10 +151,7 @@ test "however an applied tidy's list is reached, a warning is in view beside its
 test "a step says which of two teams with one name it's about" {
   set_time_limit(120s)
   tab = open_tab("/")
-  select(tab, "Support")
-  tab.click("Rename")
-  tab.type("Name", "Sales")
-  tab.click("Save")
+  rename(tab, "Support", "Sales")
   tab.click("Tidy")
   tab.click("Apply tidy")
   expect tab.texts(css(".report li"))[6]

@@ -1,9 +1,12 @@
 import csv
-import test_tabs { BrowserTab, css, open_blank_tab, open_tab }
+import test_tabs { BrowserTab, css, open_tab }
 import ./rules/org { Org }
 import ./rules/sample
 import ./rules/tree { Tree }
-import ./steps { group_names, open_with, set_value, tidy_branch, totals }
+import ./steps {
+  group_names, open_on_phone, open_with, rename_selected, row_part, sample_id, set_value,
+  tidy_branch, totals,
+}
 
 with test_tabs
 
@@ -136,7 +139,7 @@ const montreal = "Northwind › Americas › Montréal"
 // Sets Language at Design and at Research, and downloads the checklist for Montréal's branch.
 fn lift(take org: Org, text: Str) -> List<List<Text>> {
   language = Text(org.settings[1].name)
-  for team in [7, 8] { org.set(language, team, :text(text)) }
+  for team in ["Design", "Research"] { org.set(language, sample_id(team), :text(text)) }
   tab = open_with(org)
   tidy_branch(tab, "Montréal")
   download_cells(tab)
@@ -162,7 +165,7 @@ test "a lifted text that doesn't start a formula is in the checklist exactly" {
 
 test "a row's Action says which of its values have a ' in front" {
   var org = sample.northwind()
-  org.set("Language", 6, :text("=A1"))
+  org.set("Language", sample_id("Montréal"), :text("=A1"))
   altering = "Alter the override (drop the first ' from Before and After)"
   removing = "Remove the override (drop the first ' from Before)"
   expect lift(org, "-05:00") == [
@@ -175,7 +178,7 @@ test "a row's Action says which of its values have a ' in front" {
 test "a row's Action names a marked Setting and Group too" {
   var org = sample.northwind()
   org.redefine_setting("Language", "@lang", "English")
-  org.rename_group(1, "+Net")
+  org.rename_group(sample_id("Northwind"), "+Net")
   expect lift(org, "+01:00")[0] == [
     "'@lang",
     "'+Net › Americas › Montréal",
@@ -188,7 +191,7 @@ test "a row's Action names a marked Setting and Group too" {
 // Lisbon's Marketing, which has no override, gets the name of the team beside it.
 fn open_with_two_sales() -> BrowserTab {
   var org = sample.northwind()
-  org.rename_group(21, "Sales")
+  org.rename_group(sample_id("Marketing"), "Sales")
   open_with(org)
 }
 
@@ -210,10 +213,8 @@ test "a checklist is unavailable while one of its rows could mean either of two 
     == ["{two_sales} To download it, undo the tidy and then rename one of them."]
 
   tab.click("Undo tidy")
-  tab.click(css("[data-group='21'] .group-name"))
-  tab.click("Rename")
-  tab.type("Name", "Outreach")
-  tab.click("Save")
+  tab.click(row_part(sample_id("Marketing"), ".group-name"))
+  rename_selected(tab, "Outreach")
   tidy_branch(tab, "Lisbon")
   expect footer_notes(tab) == []
   expect download_cells(tab)
@@ -292,10 +293,7 @@ test "a checklist's ties are in the order that the outline draws" {
 
 test "on a phone the button takes Apply's place, but a double click downloads nothing" {
   set_time_limit(120s)
-  tab = open_blank_tab()
-  tab.add_touch_screen()
-  tab.resize(360, 740)
-  tab.visit("/")
+  tab = open_on_phone(360, 740)
   tab.click("Tidy")
   expect tab.bounding_box("Download checklist").y == tab.bounding_box("Apply tidy").y
   tab.double_click("Apply tidy")
