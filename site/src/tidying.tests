@@ -1,302 +1,218 @@
-import csv
+// Choosing what a tidy covers, by its ticks, its branch and its pins.
 import test_tabs { BrowserTab, css, open_tab }
 import ./rules/org { Org }
-import ./rules/sample
 import ./rules/tree { Tree }
-import ./steps {
-  group_names, open_on_phone, open_with, rename_selected, row_part, sample_id, set_value,
-  tidy_branch, totals,
-}
+import ./steps { open_with, row, saved_org, set_value, tidy_branch, toggle_pin, totals }
 
 with test_tabs
 
-fn download(tab: BrowserTab) -> List<u8> {
-  earlier = tab.downloads().size
-  tab.click("Download checklist")
-  files = tab.downloads()
-  expect files.size == earlier + 1 and files[earlier].name == "tidy-checklist.csv"
-  files[earlier].body
-}
-
-// The rows below the heading, as a CSV reader returns them.
-fn download_cells(tab: BrowserTab) -> List<List<Text>> {
-  file = download(tab)
-  csv.rows(file.utf8() else panic("a checklist is UTF-8"), ',')[1..]
-}
-
-// Each row's first four columns, with a group's name in place of its whole path.
-fn download_rows(tab: BrowserTab) -> List<Text> {
-  download_cells(tab).map(row => {
-    path = row[1].split_text(" › ").list()
-    "{row[0]},{path[path.size - 1]},{row[2]},{row[3]}"
-  })
-}
-
-test "a preview's checklist is a spreadsheet's CSV, and downloading it changes and saves nothing" {
-  tab = open_tab("/")
-  tidy_branch(tab, "Montréal")
-  screen = tab.screen()
-  expect download(tab) == concat([
-    "\u{feff}Setting,Group,Before,After,Action\r\n",
-    "Language,Northwind › Americas › Montréal,,French,Write an override\r\n",
-    "Language,Northwind › Americas › Montréal › Design,French,,Remove the override\r\n",
-    "Language,Northwind › Americas › Montréal › Research,French,,Remove the override\r\n",
-  ])
-  expect tab.screen() == screen and tab.is_visible("Apply tidy")
-  expect totals(tab) == "22 groups · 35 overrides" and tab.is_disabled("Undo")
-  expect tab.stored(:unsent, "organization") is none
-}
-
-test "a checklist follows the ticks, and has one row for an override that's altered" {
+test "a setting that's unticked is left for a later tidy" {
   tab = open_tab("/")
   tab.click("Tidy")
-  for setting in ["Time zone", "Language", "Proxy", "Login banner"] { tab.click("Tidy {setting}") }
-  rows = download_rows(tab)
-  expect rows == [
-    "Screen lock,Europe,10 min,5 min",
-    "Screen lock,Lisbon,5 min,",
-    "Screen lock,Platform,15 min,",
-    "Screen lock,Finance,5 min,",
-    "Screen lock,Legal,5 min,",
-    "Screen lock,Robotics,5 min,",
-  ]
-
+  tab.click("Tidy Screen lock")
+  expect tab.texts(css("h2")) == ["35 → 28 overrides"]
   tab.click("Apply tidy")
-  expect download_rows(tab) == rows
+  expect tab.texts(css(".report h3")) == ["Time zone", "Language", "Proxy", "Login banner"]
+  expect row(tab, "Europe")[3] == "Screen lock: 10 min (set here)"
+
+  tab.click("Tidy")
+  tab.click("Tidy Screen lock")
+  expect tab.is_disabled("Apply tidy")
+  tab.click("Tidy Screen lock")
+  tab.click("Apply tidy")
+  tab.click("Tidy")
+  expect tab.is_visible("Nothing to tidy") and tab.count(css(".spare")) == 0
 }
 
-test "a checklist follows the branch, and a pin that's made from the list" {
+fn steps_for(tab: BrowserTab, setting: Str) -> List<Text> {
+  tab.texts(css(".report:has([aria-label='Tidy {setting}']) li"))
+}
+
+test "a pinned inherited value stays inherited, and the same" {
+  tab = open_tab("/")
+  toggle_pin(tab, "Berlin", "Screen lock")
+  expect tab.texts(css(".spare")) == ["−8"]
+  tab.click("Tidy")
+  expect tab.texts(css("h2")) == ["35 → 27 overrides"]
+  expect steps_for(tab, "Screen lock")
+    == ["Remove 15 min from Platform, which inherits it from Northwind."]
+  tab.click("Apply tidy")
+  expect row(tab, "Europe")[3] == "Screen lock: 10 min (set here)"
+  expect row(tab, "Berlin")[3] == "Screen lock: 10 min (inherited, pinned)"
+}
+
+test "a pinned empty override and a pinned repeat both stay where they are" {
+  set_time_limit(120s)
+  tab = open_tab("/")
+  toggle_pin(tab, "Kiosks", "Login banner")
+  toggle_pin(tab, "Platform", "Screen lock")
+  tab.click("Tidy")
+  expect tab.texts(css("h2")) == ["35 → 25 overrides"] and steps_for(tab, "Login banner") == []
+  expect tab.texts(css(".report .number")) == ["8 → 5", "7 → 5", "7 → 6", "8 → 4"]
+  tab.click("Apply tidy")
+  expect row(tab, "Platform")[3] == "Screen lock: 15 min (set here, pinned)"
+  set_value(tab, "Tokyo", "Login banner", "Hello")
+  expect row(tab, "Logistics")[4] == "Login banner: Hello (inherited)"
+  expect row(tab, "Kiosks")[4] == "Login banner: empty (set here, pinned)"
+}
+
+test "a branch is tidied by itself, and the main button still covers everything" {
+  set_time_limit(120s)
   tab = open_tab("/")
   tidy_branch(tab, "Berlin")
-  expect download_rows(tab).size == 9
-  tab.click("Pin Time zone at Legal")
-  expect download_rows(tab) == [
-    "Time zone,Berlin,,CET",
-    "Time zone,Finance,CET,",
-    "Time zone,Robotics,CET,",
-    "Language,Legal,German,",
-    "Screen lock,Berlin,,5 min",
-    "Screen lock,Finance,5 min,",
-    "Screen lock,Legal,5 min,",
-    "Screen lock,Robotics,5 min,",
+  expect tab.is_visible("Tidy preview for the Berlin branch")
+  expect tab.texts(css("h2")) == ["35 → 30 overrides"] and tab.texts(css(".spare")) == ["−12"]
+  expect tab.texts(css(".report li:not(.caveat)")) == [
+    "Lift CET to Berlin from Finance, Legal and Robotics.",
+    "Remove German from Legal, which inherits it from Berlin.",
+    "Lift 5 min to Berlin from Finance, Legal and Robotics.",
   ]
-}
 
-test "the odd one out gets its override first, and no removal uncovers a value that's going" {
-  set_time_limit(120s)
-  tab = open_tab("/")
-  for team in ["Kiosks", "Retail", "Showroom"] { set_value(tab, team, "Language", "English") }
-  tidy_branch(tab, "Tokyo")
-  tab.click("Tidy Login banner")
-  expect tab.texts(css("h2")) == ["38 → 35 overrides"]
-  expect download_rows(tab) == [
-    "Language,Logistics,,Japanese",
-    "Language,Tokyo,Japanese,",
-    "Language,Kiosks,English,",
-    "Language,Retail,English,",
-    "Language,Showroom,English,",
-  ]
-}
-
-test "an applied tidy's checklist is its preview's, even after another has been previewed" {
-  set_time_limit(120s)
-  tab = open_tab("/")
-  tidy_branch(tab, "Austin")
-  expect download_rows(tab) == ["Time zone,Support,Central,", "Screen lock,Platform,15 min,"]
-  previewed = download(tab)
   tab.click("Apply tidy")
-  saved = tab.stored(:unsent, "organization")
-  expect download(tab) == previewed
-  tab.click("Done")
-  tab.click("Show what the tidy did")
-  expect download(tab) == previewed
+  expect totals(tab) == "22 groups · 30 overrides"
+  expect row(tab, "Europe")[3] == "Screen lock: 10 min (set here)"
+  expect row(tab, "Sales")[2] == "Proxy: eu.proxy (set here)"
 
+  tidy_branch(tab, "Berlin")
+  expect tab.is_visible("Nothing to tidy") and tab.has_text(css(".panel"), "In the Berlin branch")
+  tab.click("Tidy")
+  expect tab.is_visible("Tidy preview for all of Northwind")
+  expect tab.texts(css("h2")) == ["30 → 23 overrides"]
+}
+
+test "a branch's tidy leaves its pins alone" {
+  tab = open_tab("/")
+  toggle_pin(tab, "Legal", "Time zone")
+  tidy_branch(tab, "Berlin")
+  expect tab.texts(css("h2")) == ["35 → 31 overrides"]
+  expect steps_for(tab, "Time zone")[0] == "Lift CET to Berlin from Finance and Robotics."
+  tab.click("Apply tidy")
+  expect row(tab, "Legal")[0] == "Time zone: CET (set here, pinned)"
+}
+
+test "a branch may be just one team" {
+  tab = open_tab("/")
   tidy_branch(tab, "Sales")
-  expect download_rows(tab) == ["Proxy,Sales,eu.proxy,"]
-  tab.click("Cancel")
-  tab.click("Show what the tidy did")
-  expect download(tab) == previewed and tab.stored(:unsent, "organization") == saved
-  tab.click("Undo tidy")
-  expect totals(tab) == "22 groups · 35 overrides" and tab.is_disabled("Undo")
+  expect tab.texts(css(".report li"))
+    == ["Remove eu.proxy from Sales, which inherits it from Europe."]
 }
 
-test "a value with a comma and quotation marks is quoted" {
+test "the preview says what the pins cost, even when they leave nothing to tidy" {
   set_time_limit(120s)
   tab = open_tab("/")
-  for team in ["Design", "Research"] { set_value(tab, team, "Language", `French, "Québec"`) }
-  tidy_branch(tab, "Montréal")
-  quoted = `"French, ""Québec"""`
-  expect download(tab) == concat([
-    "\u{feff}Setting,Group,Before,After,Action\r\n",
-    "Language,Northwind › Americas › Montréal,,{quoted},Write an override\r\n",
-    "Language,Northwind › Americas › Montréal › Design,{quoted},,Remove the override\r\n",
-    "Language,Northwind › Americas › Montréal › Research,{quoted},,Remove the override\r\n",
-  ])
-}
-
-const montreal = "Northwind › Americas › Montréal"
-
-// Sets Language at Design and at Research, and downloads the checklist for Montréal's branch.
-fn lift(take org: Org, text: Str) -> List<List<Text>> {
-  language = Text(org.settings[1].name)
-  for team in ["Design", "Research"] { org.set(language, sample_id(team), :text(text)) }
-  tab = open_with(org)
-  tidy_branch(tab, "Montréal")
-  download_cells(tab)
-}
-
-test "a lifted text that doesn't start a formula is in the checklist exactly" {
-  set_time_limit(120s)
-  text = each(
-    "TLSv1.2,-SSLv3",
-    "*.corp;-x",
-    `{"a": 1,"@type":"x"}`,
-    `"@home"`,
-    "'=A1",
-    "-5",
-    "Rules:\n- be kind",
-  )
-  expect lift(sample.northwind(), text) == [
-    ["Language", montreal, "", text, "Write an override"],
-    ["Language", "{montreal} › Design", text, "", "Remove the override"],
-    ["Language", "{montreal} › Research", text, "", "Remove the override"],
+  toggle_pin(tab, "Europe", "Screen lock")
+  expect totals(tab) == "22 groups · 35 overrides · 1 pin"
+  tab.click("Tidy")
+  expect tab.texts(css("h2")) == ["35 → 25 overrides"]
+  expect tab.is_visible("2 more overrides would go without the pins.")
+  expect steps_for(tab, "Screen lock") == [
+    "Lift 5 min to Berlin from Finance, Legal and Robotics.",
+    "Remove 15 min from Platform, which inherits it from Northwind.",
+    "The value at Berlin changes from 10 min to 5 min",
   ]
-}
-
-test "a row's Action says which of its values have a ' in front" {
-  var org = sample.northwind()
-  org.set("Language", sample_id("Montréal"), :text("=A1"))
-  altering = "Alter the override (drop the first ' from Before and After)"
-  removing = "Remove the override (drop the first ' from Before)"
-  expect lift(org, "-05:00") == [
-    ["Language", montreal, "'=A1", "'-05:00", altering],
-    ["Language", "{montreal} › Design", "'-05:00", "", removing],
-    ["Language", "{montreal} › Research", "'-05:00", "", removing],
-  ]
-}
-
-test "a row's Action names a marked Setting and Group too" {
-  var org = sample.northwind()
-  org.redefine_setting("Language", "@lang", "English")
-  org.rename_group(sample_id("Northwind"), "+Net")
-  expect lift(org, "+01:00")[0] == [
-    "'@lang",
-    "'+Net › Americas › Montréal",
-    "",
-    "'+01:00",
-    "Write an override (drop the first ' from Setting, Group and After)",
-  ]
-}
-
-// Lisbon's Marketing, which has no override, gets the name of the team beside it.
-fn open_with_two_sales() -> BrowserTab {
-  var org = sample.northwind()
-  org.rename_group(sample_id("Marketing"), "Sales")
-  open_with(org)
-}
-
-const two_sales =
-  "The checklist can't tell apart the groups at “Northwind › Europe › Lisbon › Sales”."
-
-fn footer_notes(tab: BrowserTab) -> List<Text> { tab.texts(css(".panel footer p")) }
-
-test "a checklist is unavailable while one of its rows could mean either of two groups" {
-  set_time_limit(120s)
-  tab = open_with_two_sales()
-  tidy_branch(tab, "Lisbon")
-  expect tab.texts(css("h2")) == ["35 → 34 overrides"] and tab.is_disabled("Download checklist")
-  expect footer_notes(tab) == ["{two_sales} To download it, rename one of them."]
 
   tab.click("Apply tidy")
-  expect totals(tab) == "22 groups · 34 overrides" and tab.is_disabled("Download checklist")
-  expect footer_notes(tab)
-    == ["{two_sales} To download it, undo the tidy and then rename one of them."]
+  org = saved_org(tab)
+  setters = org.settings[3].overrides.keys().map(id => Text(org.tree.name(id))).sorted()
+  expect setters.map(name => "{name} {row(tab, name)[3]}") == [
+    "Berlin Screen lock: 5 min (set here)",
+    "Europe Screen lock: 10 min (set here, pinned)",
+    "Kiosks Screen lock: 1 min (set here)",
+    "Lisbon Screen lock: 5 min (set here)",
+    "Northwind Screen lock: 15 min (set here)",
+  ]
 
-  tab.click("Undo tidy")
-  tab.click(row_part(sample_id("Marketing"), ".group-name"))
-  rename_selected(tab, "Outreach")
-  tidy_branch(tab, "Lisbon")
-  expect footer_notes(tab) == []
-  expect download_cells(tab)
-    == [["Proxy", "Northwind › Europe › Lisbon › Sales", "eu.proxy", "", "Remove the override"]]
+  tab.click("Tidy")
+  expect tab.is_visible("Nothing to tidy")
+  expect tab.is_visible("2 more overrides would go without the pins.")
 }
 
-test "namesakes that no row could mean don't hold up a checklist" {
+test "what the pins cost follows the branch, and the ticks that are shown" {
   set_time_limit(120s)
-  tab = open_with_two_sales()
-  tidy_branch(tab, "Austin")
-  expect download_rows(tab) == ["Time zone,Support,Central,", "Screen lock,Platform,15 min,"]
-  tab.click("Cancel")
+  tab = open_tab("/")
+  toggle_pin(tab, "Europe", "Screen lock")
+  tidy_branch(tab, "Berlin")
+  expect tab.is_visible("0 more overrides would go without the pins.")
   tab.click("Tidy")
-  expect tab.is_disabled("Download checklist")
+  tab.click("Tidy Screen lock")
   tab.click("Tidy Proxy")
-  expect download_rows(tab).size == 20
-  tab.click("Apply tidy")
-  expect download_rows(tab).size == 20
+  expect tab.is_visible("0 more overrides would go without the pins.")
+
+  toggle_pin(tab, "Sales", "Proxy")
+  tab.click("Tidy")
+  expect not tab.is_visible("Tidy Proxy") and not tab.is_checked("Tidy Screen lock")
+  expect tab.is_visible("1 more override would go without the pins.")
 }
 
-const download_now = "Download the checklist now. It isn't kept after a reload or another change."
+fn step_pin(setting: Str, group: Str) -> Text {
+  css("li:not(.caveat) [aria-label='Pin {setting} at {group}']")
+}
 
-test "an applied tidy's list says to download its checklist now, and its preview doesn't" {
+test "a pin from the list keeps the preview and its ticks, and is all that's saved" {
   set_time_limit(120s)
   tab = open_tab("/")
   tab.click("Tidy")
-  expect not tab.is_visible(download_now)
-  rows = download_cells(tab)
-  tab.click("Apply tidy")
-  expect tab.texts(css("h2")) == ["35 → 23 overrides"] and footer_notes(tab) == [download_now]
-  tab.click("Done")
-  tab.click("Show what the tidy did")
-  expect footer_notes(tab) == [download_now]
-  expect rows.size == 21 and download_cells(tab) == rows
-}
-
-test "with no steps there's no checklist" {
-  tab = open_tab("/")
-  tidy_branch(tab, "Design")
-  expect tab.is_visible("Nothing to tidy") and not tab.is_visible("Download checklist")
-  tidy_branch(tab, "Montréal")
-  expect tab.is_enabled("Download checklist")
   tab.click("Tidy Language")
-  expect tab.is_disabled("Download checklist")
+  tab.click(step_pin("Login banner", "Tokyo"))
+  expect tab.texts(css("h2")) == ["35 → 26 overrides"] and not tab.is_checked("Tidy Language")
+  expect steps_for(tab, "Login banner") == []
+  expect tab.is_visible("1 more override would go without the pins.")
+
+  tab.click("Cancel")
+  tab.reload()
+  expect totals(tab) == "22 groups · 35 overrides · 1 pin"
+  expect row(tab, "Tokyo")[4] == "Login banner: Staff only (inherited, pinned)"
 }
 
-test "the sample's empty banners aren't listed as if they were inherited" {
+test "the list offers a pin for each value that's removed, written or changed, until it's applied" {
   tab = open_tab("/")
-  tidy_branch(tab, "Tokyo")
-  tokyo = "Login banner,Northwind › Asia Pacific › Tokyo"
-  expect download(tab).utf8_lossy().lines()[1..] == [
-    "{tokyo} › Logistics,,Staff only,Write an override",
-    "{tokyo},,,Write an empty override",
-    "{tokyo} › Kiosks,,,Remove the empty override",
-    "{tokyo} › Retail,,,Remove the empty override",
-    "{tokyo} › Showroom,,,Remove the empty override",
+  tab.click("Tidy")
+  expect tab.texts(css("[aria-label^='Pin Screen lock at']")) == [
+    "Europe", "Lisbon", "Finance", "Legal", "Robotics", "Europe", "Platform", "Europe", "Berlin",
   ]
+  expect tab.texts(css("[aria-label^='Pin Login banner at']"))
+    == ["Tokyo", "Kiosks", "Retail", "Showroom", "Logistics", "Tokyo"]
+  tab.click("Pin Screen lock at Berlin")
+  expect tab.texts(css("h2")) == ["35 → 27 overrides"]
+  tab.click("Apply tidy")
+  expect tab.count(css(".report button")) == 0
+  tab.click("Undo tidy")
+  expect totals(tab) == "22 groups · 35 overrides · 1 pin"
 }
 
-test "a checklist's ties are in the order that the outline draws" {
+test "a pin by the keys keeps the preview's branch, and the focus stays at its step" {
+  tab = open_tab("/")
+  tidy_branch(tab, "Berlin")
+  tab.press_in("Pin Time zone at Legal", "enter")
+  expect tab.is_visible("Tidy preview for the Berlin branch")
+  expect tab.texts(css("h2")) == ["35 → 31 overrides"]
+  tab.press("tab")
+  expect tab.is_focused(step_pin("Time zone", "Berlin"))
+}
+
+test "a double click pins one value, though another takes its place in the list" {
   var org = Org(Tree(0, "Top"))
   org.add_setting("Proxy", "auto")
-  org.add_group(1, 0, "West")
-  org.add_group(2, 0, "east")
-  for at, name in ["Team 10", "Zoo", "team 9", "Évry", "Audit", "Farm"] {
-    org.add_group(at + 3, 1 + at % 2, name)
-    org.set("Proxy", at + 3, :text("auto"))
+  org.set_pin("Proxy", 0, true)
+  for id in 1..=3 {
+    org.add_group(id, 0, "Team {id}")
+    org.set("Proxy", id, :text("auto"))
   }
 
   tab = open_with(org)
-  teams = group_names(tab).filter(name => name is not ("Top" | "West" | "east"))
-  expect teams == ["Évry", "Farm", "Zoo", "Audit", "team 9", "Team 10"]
   tab.click("Tidy")
-  expect download_rows(tab) == teams.map(name => "Proxy,{name},auto,")
+  tab.double_click("Pin Proxy at Team 1")
+  expect saved_org(tab).settings[0].pins == Set.of([0, 1])
 }
 
-test "on a phone the button takes Apply's place, but a double click downloads nothing" {
+test "a pin from another tab's preview closes this one, and the next tidy keeps it" {
   set_time_limit(120s)
-  tab = open_on_phone(360, 740)
-  tab.click("Tidy")
-  expect tab.bounding_box("Download checklist").y == tab.bounding_box("Apply tidy").y
-  tab.double_click("Apply tidy")
-  expect tab.is_visible("Tidied") and tab.downloads().is_empty()
-  expect download(tab).starts_with("\u{feff}Setting,Group,Before,After,Action\r\n")
+  (first, second) = (open_tab("/"), open_tab("/"))
+  first.click("Tidy")
+  second.click("Tidy")
+  second.click("Pin Proxy at Sales")
+  expect second.is_visible("Apply tidy") and not first.is_visible("Apply tidy")
+  first.click("Tidy")
+  first.click("Apply tidy")
+  expect totals(second) == "22 groups · 24 overrides · 1 pin"
 }

@@ -49,7 +49,8 @@ test "a pinned default is kept too, while the groups around it change" {
   expect effects(org, across)[0].groups == [3, 5]
 }
 
-// The ticket's rule, word for word.
+// A plain model of a move that doesn't carry its values. Working downwards from the moved group, it
+// writes the old value at each pin where the value would change.
 fn work_downwards(org: Org, new_tree: Tree, edit setting: Setting, id: GroupId) {
   was = value_of(org.tree, org.settings[0], id)
   if setting.pins.has(id) and value_of(new_tree, setting, id) != was { setting.set(id, was) }

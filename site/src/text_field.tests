@@ -1,3 +1,4 @@
+// Editing a name, a default or a value, in each form that has one.
 import test_tabs { BrowserTab, css, role }
 import ./rules/org { Org }
 import ./rules/org_file
@@ -6,8 +7,8 @@ import ./steps { export_json, open_with, saved_org, select }
 
 with test_tabs
 
-// Only an import can bring in these.
-const untidy_texts: List<Text> = [" padded\t", " ", "two\r\nlines\n"]
+// Nobody could type these, since a form trims the ends of a text.
+const import_only_texts: List<Text> = [" padded\t", " ", "two\r\nlines\n"]
 
 fn org_with(text: Str) -> Org {
   var org = Org(Tree(1, " Top "))
@@ -19,7 +20,7 @@ fn org_with(text: Str) -> Org {
 
 test "a form that's saved as it opened changes nothing" {
   set_time_limit(120s)
-  org = org_with(untidy_texts[each(0..untidy_texts.size)])
+  org = org_with(import_only_texts[each(0..import_only_texts.size)])
   tab = open_with(org)
   for opener in ["Rename", css(".headings .cell"), css(".values .change")] {
     tab.click(opener)
@@ -30,7 +31,7 @@ test "a form that's saved as it opened changes nothing" {
 
 test "picking another group's value gives exactly that value" {
   set_time_limit(120s)
-  text = untidy_texts[each(0..untidy_texts.size)]
+  text = import_only_texts[each(0..import_only_texts.size)]
   tab = open_with(org_with(text))
   select(tab, "Team")
   tab.click(css(".values .change"))
