@@ -5,7 +5,7 @@ import ./rules/org { Org }
 import ./rules/sample
 import ./rules/tree { Tree }
 import ./steps {
-  group_names, open_on_phone, open_with, rename_selected, row_part, sample_id, set_value,
+  group_names, open_on_phone, open_with, rename, rename_selected, row_part, sample_id, set_value,
   tidy_branch, totals,
 }
 
@@ -121,6 +121,28 @@ test "an applied tidy's checklist is its preview's, even after another has been 
   expect totals(tab) == "22 groups · 35 overrides" and tab.is_disabled("Undo")
 }
 
+test "only the last tidy's list and checklist are offered, and they come back with Redo" {
+  set_time_limit(120s)
+  tab = open_tab("/")
+  for office in ["Austin", "Montréal"] {
+    tidy_branch(tab, office)
+    tab.click("Apply tidy")
+  }
+
+  rows: List<Text> = [
+    "Language,Montréal,,French", "Language,Design,French,", "Language,Research,French,",
+  ]
+  expect tab.texts(css("h2")) == ["33 → 32 overrides"] and download_rows(tab) == rows
+
+  tab.click("Undo tidy")
+  expect totals(tab) == "22 groups · 33 overrides" and not tab.is_visible("Show what the tidy did")
+  tab.press("ctrl+shift+z")
+  expect totals(tab) == "22 groups · 32 overrides"
+  tab.click("Show what the tidy did")
+  expect tab.texts(css("h2")) == ["33 → 32 overrides"] and download_rows(tab) == rows
+  expect not tab.is_visible("Undo tidy")
+}
+
 test "a value with a comma and quotation marks is quoted" {
   set_time_limit(120s)
   tab = open_tab("/")
@@ -199,6 +221,8 @@ fn open_with_two_sales() -> BrowserTab {
 const two_sales =
   "The checklist can't tell apart the groups at “Northwind › Europe › Lisbon › Sales”."
 
+const undo_and_rename = "{two_sales} To download it, undo the tidy and then rename one of them."
+
 fn footer_notes(tab: BrowserTab) -> List<Text> { tab.texts(css(".panel footer p")) }
 
 test "a checklist is unavailable while one of its rows could mean either of two groups" {
@@ -210,8 +234,7 @@ test "a checklist is unavailable while one of its rows could mean either of two 
 
   tab.click("Apply tidy")
   expect totals(tab) == "22 groups · 34 overrides" and tab.is_disabled("Download checklist")
-  expect footer_notes(tab)
-    == ["{two_sales} To download it, undo the tidy and then rename one of them."]
+  expect footer_notes(tab) == [undo_and_rename]
 
   tab.click("Undo tidy")
   tab.click(row_part(sample_id("Marketing"), ".group-name"))
@@ -234,6 +257,47 @@ test "namesakes that no row could mean don't hold up a checklist" {
   expect download_rows(tab).size == 20
   tab.click("Apply tidy")
   expect download_rows(tab).size == 20
+}
+
+test "pinning the namesake that a row is about makes the checklist available" {
+  set_time_limit(120s)
+  tab = open_tab("/")
+  rename(tab, "Marketing", "Sales")
+  tab.click("Tidy")
+  expect tab.texts(css("h2")) == ["35 → 23 overrides"] and tab.is_disabled("Download checklist")
+  tab.click("Pin Proxy at Lisbon › Sales")
+  expect tab.texts(css("h2")) == ["35 → 24 overrides"]
+  expect tab.is_visible("1 more override would go without the pins.")
+  expect footer_notes(tab) == [] and download_rows(tab).size == 20
+}
+
+test "a preview and the last tidy that was applied each have their own advice about namesakes" {
+  set_time_limit(120s)
+  tab = open_tab("/")
+  rename(tab, "Marketing", "Sales")
+  tidy_branch(tab, "Lisbon")
+  tab.click("Apply tidy")
+  tidy_branch(tab, "Austin")
+  expect tab.texts(css("h2")) == ["34 → 32 overrides"]
+  expect footer_notes(tab) == [] and download_rows(tab).size == 2
+
+  tab.click("Cancel")
+  tab.click("Show what the tidy did")
+  expect tab.texts(css("h2")) == ["35 → 34 overrides"] and tab.is_disabled("Download checklist")
+  expect footer_notes(tab) == [undo_and_rename] and tab.is_visible("Undo tidy")
+}
+
+test "the advice to undo and rename remains after another tab has cleared the history" {
+  set_time_limit(120s)
+  tab = open_with_two_sales()
+  tidy_branch(tab, "Lisbon")
+  tab.click("Apply tidy")
+  other = open_tab("/")
+  set_value(other, "Kiosks", "Screen lock", "never")
+  other.click("Undo")
+  tab.click("Show what the tidy did")
+  expect footer_notes(tab) == [undo_and_rename]
+  expect tab.is_disabled("Undo") and not tab.is_visible("Undo tidy")
 }
 
 const download_now = "Download the checklist now. It isn't kept after a reload or another change."

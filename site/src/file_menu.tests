@@ -67,6 +67,14 @@ test "a bad file says what's wrong, and takes the place of a good one" {
   expect tab.is_disabled("Replace")
 }
 
+test "a file that isn't UTF-8 is refused" {
+  tab = open_tab("/")
+  pick_from_file_menu(tab, "Import JSON…")
+  drop_file(tab, "utf16.json", [0xff, 0xfe, 0x7b, 0x00, 0x7d, 0x00])
+  expect tab.is_visible("That file can't be imported. It isn't UTF-8 text.")
+  expect tab.is_disabled("Replace")
+}
+
 test "loading the sample asks first, and can be undone" {
   tab = open_tab("/")
   set_value(tab, "Support", "Language", "Spanish")

@@ -129,3 +129,22 @@ test "pins make no difference to a move that carries its values, or to its previ
   tab.click("Move")
   expect totals(tab) == "22 groups · 39 overrides · 2 pins"
 }
+
+test "choosing to carry and then to inherit again brings back the first preview, pins and all" {
+  set_time_limit(120s)
+  tab = open_tab("/")
+  for group in ["Finance", "Legal"] { toggle_pin(tab, group, "Proxy") }
+  plan_move(tab, "Berlin", "Americas")
+  expect verdict(tab) == "7 values would change."
+  expect tab.texts(css(".pin-override"))
+    == ["To keep the pinned Proxy, eu.proxy would be written at Finance and Legal."]
+  first_preview = tab.screen()
+
+  tab.click("Carry the old values")
+  expect verdict(tab) == "No value changes. It takes 4 overrides."
+  expect tab.count(css(".pin-override")) == 0
+  tab.click("Inherit the new values")
+  expect tab.screen() == first_preview
+  tab.click("Move")
+  expect totals(tab) == "22 groups · 37 overrides · 2 pins"
+}

@@ -1,7 +1,7 @@
-import test_tabs { css, open_tab }
+import test_tabs { BrowserTab, css, open_tab }
 import ./rules/org { Org }
 import ./rules/sample
-import ./steps { group_names, open_with, row, row_part, sample_id, totals }
+import ./steps { group_names, open_with, plan_move, row, row_part, sample_id, totals }
 
 with test_tabs
 
@@ -21,6 +21,22 @@ test "a row tells its own values from those that it inherits" {
     "Screen lock: 15 min (set here)",
     "Login banner: Staff only (inherited)",
   ]
+}
+
+// Each entry is a sample of a mark, and then what it means.
+fn legend(tab: BrowserTab) -> List<Text> { tab.texts(css(".legend > span")) }
+
+test "the legend explains the marks that the outline can have just now" {
+  tab = open_tab("/")
+  always_last: List<Text> = ["pinned", "empty set to nothing, on purpose"]
+  expect legend(tab) == ["Value set here", "Value inherited"] + always_last
+  tab.click("Tidy")
+  expect legend(tab)
+    == ["Value would be written", "Value would be removed", "Value would change"] + always_last
+  tab.click("Cancel")
+  plan_move(tab, "Austin", "Europe")
+  expect legend(tab)
+    == ["Value set here", "Value would change", "Value would be written"] + always_last
 }
 
 test "a name or a value keeps to its own row, whatever its text" {

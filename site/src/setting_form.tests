@@ -1,7 +1,8 @@
-import test_tabs { open_tab }
+import test_tabs { open_tab, role }
 import ./rules/org { Org }
+import ./rules/org_file
 import ./rules/tree { Tree }
-import ./steps { open_with, row, saved_org, totals, values }
+import ./steps { import_json, open_with, row, saved_org, totals, values }
 
 with test_tabs
 
@@ -38,4 +39,29 @@ test "renaming a setting leaves its default as it was" {
   tab.type("Name", "Shell prompt")
   tab.click("Save")
   expect saved_org(tab).settings == [Setting { name: "Shell prompt", default: "$ " }]
+}
+
+test "imported names that differ only in case can be kept, and each field has its own line breaks" {
+  set_time_limit(120s)
+  tab = open_tab("/")
+  var org = Org(Tree(1, "Top"))
+  for name in ["Proxy", "proxy"] { org.add_setting(name, "a\r\nb\nc") }
+  import_json(tab, org_file.encode(org))
+
+  tab.click("Edit the proxy setting")
+  tab.type("Name", "PROXY")
+  expect tab.is_visible("Another setting has that name.") and tab.is_disabled("Save")
+  tab.type("Name", "proxy")
+  tab.press_in(role(:field, "Default"), "ctrl+End")
+  tab.press("!")
+  tab.click("Save")
+
+  tab.click("Edit the Proxy setting")
+  tab.press_in(role(:field, "Default"), "x")
+  tab.press("Backspace")
+  tab.click("Save")
+  expect saved_org(tab).settings == [
+    Setting { name: "Proxy", default: "a\r\nb\nc" },
+    Setting { name: "proxy", default: "a\nb\nc!" },
+  ]
 }

@@ -1,5 +1,5 @@
 // Choosing what a tidy covers, by its ticks, its branch and its pins.
-import test_tabs { BrowserTab, css, open_tab }
+import test_tabs { BrowserTab, css, open_tab, role }
 import ./rules/org { Org }
 import ./rules/tree { Tree }
 import ./steps { open_with, row, saved_org, set_value, tidy_branch, toggle_pin, totals }
@@ -127,6 +127,26 @@ test "the preview says what the pins cost, even when they leave nothing to tidy"
   expect tab.is_visible("2 more overrides would go without the pins.")
 }
 
+test "a preview that the pins leave empty can only be closed, and another branch still tidies" {
+  set_time_limit(120s)
+  tab = open_tab("/")
+  toggle_pin(tab, "Sales", "Proxy")
+  tidy_branch(tab, "Lisbon")
+  expect tab.texts(css(".panel :is(h2, p)")) == [
+    "Nothing to tidy",
+    "In the Lisbon branch, the pins allow no fewer overrides.",
+    "1 more override would go without the pins.",
+  ]
+  expect tab.texts(css(".panel button")) == ["Close"]
+
+  set_value(tab, "Design", "Language", "English")
+  tidy_branch(tab, "Design")
+  expect tab.texts(css("h2")) == ["35 → 34 overrides"]
+  expect tab.texts(css(".report li")) == ["Remove English from Design, since it's the default."]
+  tab.click("Apply tidy")
+  expect tab.texts(css(".report li")) == ["Removed English from Design, since it's the default."]
+}
+
 test "what the pins cost follows the branch, and the ticks that are shown" {
   set_time_limit(120s)
   tab = open_tab("/")
@@ -188,6 +208,15 @@ test "a pin by the keys keeps the preview's branch, and the focus stays at its s
   expect tab.texts(css("h2")) == ["35 → 31 overrides"]
   tab.press("tab")
   expect tab.is_focused(step_pin("Time zone", "Berlin"))
+}
+
+test "a pin by the keys that leaves nothing to tidy keeps the focus in the panel" {
+  tab = open_tab("/")
+  tidy_branch(tab, "Sales")
+  tab.press_in("Pin Proxy at Sales", "enter")
+  expect tab.is_focused(role(:heading, "Nothing to tidy"))
+  tab.press("tab")
+  expect tab.is_focused("Close")
 }
 
 test "a double click pins one value, though another takes its place in the list" {
