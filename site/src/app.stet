@@ -13,6 +13,7 @@ import ./row_drag { DragLabel }
 import ./saving
 import ./setting_form { SettingForm }
 import ./tidy_panel { TidyPreview, TidyResult }
+import ./tidying
 import ./top_bar { TopBar }
 import ./value_form { ValueForm }
 import ./workspace
@@ -79,8 +80,8 @@ view Details() {
   <aside class="panel" aria-label="Details">
     match workspace.activity {
       :browsing | :filling_in(_) => <Inspector id={workspace.selected}/>
-      :tidying(_) => <TidyPreview/>
-      :tidied => <TidyResult/>
+      :tidying(_) => <TidyPreview tidy={tidying.previewed}/>
+      :tidied => if tidying.applied is some(tidy) { <TidyResult tidy={tidy}/> }
       :moving(plan) => <MovePanel plan={plan}/>
     }
   </aside>

@@ -24,7 +24,7 @@ pub view Inspector(id: GroupId) {
     if workspace.traced is some(setting) { <Trail id={id} setting={setting}/> }
   </div>
   <footer class="panel-buttons">
-    if tidying.done.is_empty() {
+    if tidying.applied is none {
       <p class="hint">
         "Drag a group onto another to see what a move would change. Double-click a value in the outline to edit it."
       </p>

@@ -5,7 +5,7 @@ import ./tidying
 import ./workspace
 
 pub live org = match workspace.activity {
-  :tidying(_) => tidying.outcome
+  :tidying(_) => tidying.previewed.outcome
   :moving(_) => mover.outcome
   else => workspace.org
 }

@@ -5,61 +5,110 @@ import ./cancel_button { CancelButton }
 import ./chip { Chip }
 import ./rules/report { Change, Report, Step }
 import ./rules/tree { GroupId }
-import ./tidying
+import ./tidying { Tidy }
 import ./workspace { label_of }
 
-pub view TidyPreview() {
-  live before = workspace.org.override_count()
-  live after = tidying.outcome.override_count()
+pub view TidyPreview(tidy: Tidy) {
   live scope: Text = if tidying.covers_everything {
     "all of {label_of(tidying.branch)}"
   } else {
     "the {label_of(tidying.branch)} branch"
   }
 
+  if tidy.reports.is_empty() {
+    <NothingToTidy scope={@scope}/>
+  } else {
+    <Proposals tidy={tidy} scope={@scope}/>
+  }
+}
+
+view NothingToTidy(scope: Str) {
+  <div class="panel-body" tabindex="-1">
+    <div class="empty">
+      <Icon name={icons.sparkles}/>
+      <h2 tabindex="-1" autofocus>"Nothing to tidy"</h2>
+      <p>
+        if tidying.pinned_spare_count == 0 {
+          "In {scope}, the bottom-level groups can't get their values from any fewer overrides."
+        } else {
+          "In {scope}, the pins allow no fewer overrides."
+        }
+      </p>
+      <PinCost/>
+    </div>
+  </div>
+  <footer class="panel-buttons"><CancelButton label="Close"/></footer>
+}
+
+view Proposals(tidy: Tidy, scope: Str) {
   // A pin's button goes once it's pressed. Its step, its card or this then takes the focus.
   <div class="panel-body" tabindex="-1">
-    if tidying.proposals.is_empty() {
-      <div class="empty">
-        <Icon name={icons.sparkles}/>
-        <h2 tabindex="-1" autofocus>"Nothing to tidy"</h2>
-        <p>
-          if tidying.pinned_spare_count == 0 {
-            "In {@scope}, the bottom-level groups can't get their values from any fewer overrides."
-          } else {
-            "In {@scope}, the pins allow no fewer overrides."
-          }
-        </p>
-        <PinCost/>
-      </div>
-    } else {
-      <Summary title="Tidy preview for {@scope}" before={@before} after={@after}/>
-      <PinCost/>
-      <p class="hint">
-        "Press a group's name to pin its value as it is now. Cancel keeps those pins."
-      </p>
-      for report in tidying.proposals {
-        is_included = not tidying.skipped.has(report.setting)
-        <ReportCard report={report} is_included={is_included}>
-          <label>
-            <input
-              type="checkbox"
-              aria-label="Tidy {report.setting}"
-              checked={is_included}
-              on.change={tidying.include(report.setting, checked)}
-            />
-            {report.setting}
-          </label>
-        </ReportCard>
-      }
+    <Summary title="Tidy preview for {scope}" tidy={tidy}/>
+    <PinCost/>
+    <p class="hint">
+      "Press a group's name to pin its value as it is now. Cancel keeps those pins."
+    </p>
+    for report in tidy.reports {
+      is_included = not tidying.skipped.has(report.setting)
+      <ReportCard report={report} is_applied={false} is_included={is_included}>
+        <label>
+          <input
+            type="checkbox"
+            aria-label="Tidy {report.setting}"
+            checked={is_included}
+            on.change={tidying.include(report.setting, checked)}
+          />
+          {report.setting}
+        </label>
+      </ReportCard>
     }
   </div>
   <footer class="panel-buttons">
-    if tidying.unclear_path is some(path) { <Namesakes path={path} remedy="rename one of them"/> }
-    if not tidying.proposals.is_empty() { <ChecklistButton disabled={@after == @before}/> }
-    <CancelButton label={if tidying.proposals.is_empty() { "Close" } else { "Cancel" }}/>
-    if not tidying.proposals.is_empty() { <ApplyButton disabled={@after == @before}/> }
+    if tidy.unclear_path is some(path) { <Namesakes path={path} remedy="rename one of them"/> }
+    <ChecklistButton tidy={tidy}/>
+    <CancelButton/>
+    <ApplyButton disabled={not tidy.has_steps()}/>
   </footer>
+}
+
+pub view TidyResult(tidy: Tidy) {
+  <div class="panel-body">
+    <Summary title="Tidied" tidy={tidy}/>
+    for report in tidy.reports {
+      <ReportCard report={report} is_applied><h3>{report.setting}</h3></ReportCard>
+    }
+  </div>
+
+  // Done and Undo aren't where Apply was, so that a double click doesn't dismiss the list.
+  <footer class="panel-buttons from-start">
+    if tidy.unclear_path is some(path) {
+      <Namesakes path={path} remedy="undo the tidy and then rename one of them"/>
+    } else {
+      <p class="checklist-note">
+        "Download the checklist now. It isn't kept after a reload or another change."
+      </p>
+    }
+    <button on.click={workspace.browse()}>"Done"</button>
+    if tidying.is_latest_change {
+      <button class="ghost" on.click={workspace.undo()}>"Undo tidy"</button>
+    }
+    <ChecklistButton tidy={tidy}/>
+  </footer>
+}
+
+view Summary(title: Str, tidy: Tidy) {
+  (before, after) = (tidy.untidy.override_count(), tidy.outcome.override_count())
+
+  <header aria-live="polite">
+    <div class="eyebrow">{title}</div>
+    <h2 tabindex="-1" autofocus>
+      "{before.with_commas()} → {after.with_noun("override", "overrides")}"
+    </h2>
+    <div class="gauge"><div style.width="{after * 100 / max(before, 1)}%"></div></div>
+    <p class="assurance">
+      <Icon name={icons.shield_check}/>"Every bottom-level group keeps all of its values."
+    </p>
+  </header>
 }
 
 view PinCost() {
@@ -76,10 +125,13 @@ view ApplyButton(disabled: Bool) {
   <button class="primary" disabled={disabled} on.click={tidying.apply()}>"Apply tidy"</button>
 }
 
-view ChecklistButton(disabled: Bool = false) {
+view ChecklistButton(tidy: Tidy) {
   claim never uses workspace.save
 
-  <button disabled={disabled or tidying.unclear_path is not none} on.click={download_checklist()}>
+  <button
+    disabled={not tidy.has_steps() or tidy.unclear_path is not none}
+    on.click={download_checklist(tidy)}
+  >
     "Download checklist"
   </button>
 }
@@ -90,58 +142,17 @@ view Namesakes(path: Str, remedy: Str) {
   </p>
 }
 
-fn download_checklist() {
+fn download_checklist(tidy: Tidy) {
   claim before Files.download(_) {
     identical(workspace.org, old workspace.org)
       and identical(workspace.history, old workspace.history)
       and identical(workspace.activity, old workspace.activity)
   }
 
-  Files.download(File([tidying.checklist()], "tidy-checklist.csv", type: "text/csv"))
+  Files.download(File([tidy.checklist()], "tidy-checklist.csv", type: "text/csv"))
 }
 
-pub view TidyResult() {
-  live after = workspace.org.override_count()
-  live before = @after + tidying.done.sum(report => report.count_before - report.count_after)
-
-  <div class="panel-body">
-    <Summary title="Tidied" before={@before} after={@after}/>
-    for report in tidying.done {
-      <ReportCard report={report}><h3>{report.setting}</h3></ReportCard>
-    }
-  </div>
-
-  // Done and Undo aren't where Apply was, so that a double click doesn't dismiss the list.
-  <footer class="panel-buttons from-start">
-    if tidying.unclear_path is some(path) {
-      <Namesakes path={path} remedy="undo the tidy and then rename one of them"/>
-    } else {
-      <p class="checklist-note">
-        "Download the checklist now. It isn't kept after a reload or another change."
-      </p>
-    }
-    <button on.click={workspace.browse()}>"Done"</button>
-    if tidying.is_latest_change {
-      <button class="ghost" on.click={workspace.undo()}>"Undo tidy"</button>
-    }
-    <ChecklistButton/>
-  </footer>
-}
-
-view Summary(title: Str, before: Int, after: Int) {
-  <header aria-live="polite">
-    <div class="eyebrow">{title}</div>
-    <h2 tabindex="-1" autofocus>
-      "{before.with_commas()} → {after.with_noun("override", "overrides")}"
-    </h2>
-    <div class="gauge"><div style.width="{after * 100 / max(before, 1)}%"></div></div>
-    <p class="assurance">
-      <Icon name={icons.shield_check}/>"Every bottom-level group keeps all of its values."
-    </p>
-  </header>
-}
-
-view ReportCard(report: Report, is_included: Bool = true, children: view()) {
+view ReportCard(report: Report, is_applied: Bool, is_included: Bool = true, children: view()) {
   <article class="report" tabindex="-1">
     <header>
       children()
@@ -151,20 +162,26 @@ view ReportCard(report: Report, is_included: Bool = true, children: view()) {
     </header>
     if is_included {
       <ul>
-        for at, step in report.steps key at { <StepLine setting={report.setting} step={step}/> }
-        for change in report.changes { <ChangeLine setting={report.setting} change={change}/> }
+        for at, step in report.steps key at {
+          <StepLine setting={report.setting} step={step} is_applied={is_applied}/>
+        }
+        for change in report.changes {
+          <ChangeLine setting={report.setting} change={change} is_applied={is_applied}/>
+        }
       </ul>
     }
   </article>
 }
 
-view ChangeLine(setting: Str, change: Change) {
-  live verb = if workspace.activity is :tidied { "changed" } else { "changes" }
+view ChangeLine(setting: Str, change: Change, is_applied: Bool) {
+  verb = if is_applied { "changed" } else { "changes" }
 
   <li class="caveat">
     <Icon name={icons.info}/>
     <span>
-      "The value at "<Pinnable setting={setting} groups={[change.group]}/>"{@verb} from "
+      "The value at "
+      <Pinnable setting={setting} groups={[change.group]} is_applied={is_applied}/>
+      "{verb} from "
       <Chip setting={setting} value={change.from}/>
       " to "
       <Chip setting={setting} value={change.to} kind={:changed}/>
@@ -172,46 +189,37 @@ view ChangeLine(setting: Str, change: Change) {
   </li>
 }
 
-view StepLine(setting: Str, step: Step) {
-  live verb = verb_for(step, workspace.activity is :tidied)
+view StepLine(setting: Str, step: Step, is_applied: Bool) {
+  verb = verb_for(step, is_applied)
 
   <li tabindex="-1" class.removal={step is :removed_repeat(_, _, _) | :removed_unneeded(_, _)}>
     match step {
       :lifted(value, from, to) => {
         <Icon name={icons.arrow_up}/>
         <span>
-          <b>"{@verb} "</b><Chip setting={setting} value={value}/>
-          " to "<Pinnable setting={setting} groups={[to]}/>
-          "from "<Pinnable setting={setting} groups={from} ending="."/>
+          <b>"{verb} "</b><Chip setting={setting} value={value}/>
+          " to "<Pinnable setting={setting} groups={[to]} is_applied={is_applied}/>
+          "from "<Pinnable setting={setting} groups={from} is_applied={is_applied} ending="."/>
         </span>
       }
       :added(value, group) => {
         <Icon name={icons.plus}/>
         <span>
-          <b>"{@verb} "</b><Chip setting={setting} value={value}/>
-          " at "
-          <Pinnable setting={setting} groups={[group]} ending=","/>
+          <b>"{verb} "</b><Chip setting={setting} value={value}/>
+          " at "<Pinnable setting={setting} groups={[group]} is_applied={is_applied} ending=","/>
           "so that it keeps its value."
         </span>
       }
-      :removed_repeat(value, group, source) => {
+      :removed_repeat(value, group, _) | :removed_unneeded(value, group) => {
         <Icon name={icons.minus}/>
         <span>
-          <b>"{@verb} "</b><Chip setting={setting} value={value}/>
-          " from "<Pinnable setting={setting} groups={[group]} ending=","/>
-          if source is some(id) {
-            "which inherits it from {label_of(id)}."
-          } else {
-            "since it's the default."
+          <b>"{verb} "</b><Chip setting={setting} value={value}/>
+          " from "<Pinnable setting={setting} groups={[group]} is_applied={is_applied} ending=","/>
+          match step {
+            :removed_repeat(_, _, some(source)) => "which inherits it from {label_of(source)}."
+            :removed_repeat(_, _, none) => "since it's the default."
+            else => "where no bottom-level group needs it."
           }
-        </span>
-      }
-      :removed_unneeded(value, group) => {
-        <Icon name={icons.minus}/>
-        <span>
-          <b>"{@verb} "</b><Chip setting={setting} value={value}/>
-          " from "<Pinnable setting={setting} groups={[group]} ending=","/>
-          "where no bottom-level group needs it."
         </span>
       }
     }
@@ -219,17 +227,13 @@ view StepLine(setting: Str, step: Step) {
 }
 
 // Names the groups whose value or override a step touches. In a preview, each name pins that value.
-view Pinnable(setting: Str, groups: [GroupId], ending: Str = "") {
+view Pinnable(setting: Str, groups: [GroupId], is_applied: Bool, ending: Str = "") {
   for at, group in groups key group {
     remaining = groups.size - 1 - at
 
     // Punctuation is kept in with the button, or it could wrap to a line of its own.
-    <span class.unbroken={workspace.activity is not :tidied}>
-      if workspace.activity is :tidied {
-        {label_of(group)}
-      } else {
-        <PinButton setting={setting} group={group}/>
-      }
+    <span class.unbroken={not is_applied}>
+      if is_applied { {label_of(group)} } else { <PinButton setting={setting} group={group}/> }
       if remaining == 0 { {ending} } else if remaining > 1 { "," }
     </span>
     if remaining == 1 { " and " } else { " " }
@@ -248,7 +252,7 @@ view PinButton(setting: Str, group: GroupId) {
   </button>
 }
 
-table verb_for(step: Step, is_done: Bool) -> Str {
+table verb_for(step: Step, is_applied: Bool) -> Str {
   :lifted(_, _, _) | false => "Lift"
   :lifted(_, _, _) | true  => "Lifted"
   :added(_, _)     | false => "Add"

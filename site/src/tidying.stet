@@ -6,10 +6,30 @@ import ./rules/tidy { keeps_bottom_values, kept_by_pins, respects_pins, stays_in
 import ./rules/tree { GroupId }
 import ./workspace
 
-data Applied { untidy: Org, outcome: Org, reports: List<Report>, revision: Int }
+// All that the panel shows of a tidy, whether it's being previewed or has been applied.
+pub type Tidy {
+  pub readonly untidy: Org,
+  pub readonly outcome: Org,
+  // A preview has one for each setting that could be tidied, even if that's unticked.
+  pub readonly reports: List<Report>,
+  // The path that makes the checklist unavailable, if there is one.
+  pub readonly unclear_path: Text?,
+}
+  claim (@unclear_path is none) == checklist_file.is_clear(@untidy, @outcome)
+
+pub fn Tidy.has_steps(self) -> Bool { @outcome.override_count() != @untidy.override_count() }
+
+pub fn Tidy.checklist(self) -> Text {
+  if @unclear_path is not none {
+    panic("a checklist is only offered if each row means one group")
+  }
+
+  checklist_file.encode(@untidy, @outcome)
+}
 
 pub var skipped = List<Text>()
-var last_applied: Applied? = none
+var last_applied: Tidy? = none
+var applied_revision: Int? = none
 
 pub live branch: GroupId = if workspace.activity is :tidying(chosen) {
   chosen
@@ -20,56 +40,36 @@ pub live branch: GroupId = if workspace.activity is :tidying(chosen) {
 pub live covers_everything = @branch == workspace.org.tree.top
 
 live fully_tidy = tidied(workspace.org, workspace.org.tree.top)
-live all_ticked = if @covers_everything { @fully_tidy } else { tidied(workspace.org, @branch) }
-
 pub live spare_count = workspace.org.override_count() - @fully_tidy.override_count()
-pub live proposals = report.reports(workspace.org, @all_ticked)
 
-pub live outcome = if @skipped.is_empty() {
-  @all_ticked
-} else {
-  tidied(workspace.org, @branch, @skipped)
+// These three are slow and don't depend on the ticks, so they're kept from one tick to the next.
+live all_ticked = if @covers_everything { @fully_tidy } else { tidied(workspace.org, @branch) }
+live proposals = report.reports(workspace.org, @all_ticked)
+live unclear_groups = checklist_file.unclear_groups(workspace.org.tree)
+
+pub live previewed: Tidy = {
+  outcome = if @skipped.is_empty() { @all_ticked } else { tidied(workspace.org, @branch, @skipped) }
+  Tidy {
+    untidy: workspace.org,
+    outcome,
+    reports: @proposals,
+    unclear_path: checklist_file.unclear_path(workspace.org, outcome, @unclear_groups),
+  }
 }
 
 // A setting that was unticked earlier may have no steps now, and so no box that shows it.
 live unticked = @skipped.filter(name => @proposals.any(proposal => proposal.setting == name))
 pub live pinned_spare_count = kept_by_pins(workspace.org, @branch, @unticked)
 
-// What the last tidy did, for as long as the organization is as it left it.
-pub live done: List<Report> = if @last_applied is some(last) and last.outcome == workspace.org {
-  last.reports
-} else {
-  []
-}
-
-// Later edits can lead back to a tidy's outcome, and Undo would then take back one of those.
-pub live is_latest_change = @last_applied?.revision == workspace.revision
-
-// This reads every group's whole path, so it's kept from one tick to the next.
-live unclear_groups = checklist_file.unclear_groups(workspace.org.tree)
-
-// A checklist is for the tidy that's being previewed, or else for the one that was applied last.
-pub live unclear_path: Text? = if workspace.activity is :tidying(_) {
-  checklist_file.unclear_path(workspace.org, @outcome, @unclear_groups)
-} else if @last_applied is some(last) {
-  checklist_file.unclear_path(
-    last.untidy,
-    last.outcome,
-    checklist_file.unclear_groups(last.untidy.tree),
-  )
+// The last tidy that was applied, for as long as the organization is as it left it.
+pub live applied: Tidy? = if @last_applied is some(last) and last.outcome == workspace.org {
+  last
 } else {
   none
 }
 
-pub fn checklist() -> Text {
-  if @unclear_path is not none {
-    panic("a checklist is only offered if each row means one group")
-  }
-
-  if workspace.activity is :tidying(_) { return checklist_file.encode(workspace.org, @outcome) }
-  last = @last_applied else panic("a checklist is only offered beside a tidy's steps")
-  checklist_file.encode(last.untidy, last.outcome)
-}
+// Later edits can lead back to a tidy's outcome, and Undo would then take back one of those.
+pub live is_latest_change = @applied_revision == workspace.revision
 
 pub fn include(setting: Str, is_included: Bool) {
   claim identical(workspace.org, old workspace.org)
@@ -87,9 +87,9 @@ pub fn pin(setting: Str, group: GroupId) {
   claim if old workspace.activity is :tidying(chosen) { workspace.activity == :tidying(chosen) }
   claim never uses workspace.save except [workspace.set_pin]
 
-  previewed = @branch
+  previewed_branch = @branch
   workspace.set_pin(setting, group, true)
-  workspace.begin(:tidying(previewed))
+  workspace.begin(:tidying(previewed_branch))
 }
 
 pub fn apply() {
@@ -110,15 +110,15 @@ pub fn apply() {
   }
 
   // It makes the change that was previewed, and no other.
-  claim before workspace.change_to(next) { identical(next, @outcome) }
+  claim before workspace.change_to(next) { identical(next, @previewed.outcome) }
   claim workspace.change_to.calls.size == 1
   claim never uses workspace.save except [workspace.change_to]
 
-  untidy = copy workspace.org
-  tidy = copy @outcome
-  reports = report.reports(untidy, tidy)
-  workspace.change_to(tidy)
-  @last_applied = Applied { untidy, outcome: tidy, reports, revision: workspace.revision }
+  // The list of what it did leaves out the settings that were unticked.
+  tidy = Tidy { ..@previewed, reports: report.reports(workspace.org, @previewed.outcome) }
+  workspace.change_to(tidy.outcome)
+  @last_applied = tidy
+  @applied_revision = workspace.revision
   @skipped.clear()
   workspace.begin(:tidied)
 }
