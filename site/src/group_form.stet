@@ -1,7 +1,7 @@
 // Adds, renames and deletes groups.
 import ./form_dialog { FormDialog }
 import ./rules/tree { GroupId, Name }
-import ./rules/typing
+import ./rules/typing { Draft }
 import ./text_field { TextField }
 import ./workspace { name_of }
 
@@ -31,8 +31,8 @@ pub view RenameForm(group: GroupId) {
 }
 
 view NameForm(title: Str, action_label: Str, initial: Str = "", on.save: Name) {
-  var typed: Text = initial
-  live name = typing.meant(@typed, initial)
+  var draft = Draft(initial)
+  live name = @draft.meant()
 
   <FormDialog
     title={title}
@@ -40,7 +40,7 @@ view NameForm(title: Str, action_label: Str, initial: Str = "", on.save: Name) {
     is_ready={not @name.is_blank()}
     on.save={on.save(@name)}
   >
-    <label>"Name" <TextField label="Name" original={initial} typed={edit @typed} autofocus/></label>
+    <label>"Name" <TextField label="Name" draft={edit @draft} autofocus/></label>
   </FormDialog>
 }
 

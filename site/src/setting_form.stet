@@ -2,16 +2,16 @@
 import unicode
 import ./form_dialog { FormDialog }
 import ./rules/setting { Setting }
-import ./rules/typing
+import ./rules/typing { Draft }
 import ./text_field { TextField }
 import ./workspace
 
 pub view SettingForm(existing: Setting?) {
-  var typed_name: Text = existing?.name else ""
-  var typed_default: Text = existing?.default else ""
+  var name_draft = Draft(existing?.name else "")
+  var default_draft = Draft(existing?.default else "")
 
-  live name = typing.meant(@typed_name, existing?.name else "")
-  live default = typing.meant(@typed_default, existing?.default else "")
+  live name = @name_draft.meant()
+  live default = @default_draft.meant()
   live is_taken = existing?.name != @name and workspace.org.settings.any(other => {
     existing?.name != other.name and unicode.name_key(other.name) == unicode.name_key(@name)
   })
@@ -34,20 +34,14 @@ pub view SettingForm(existing: Setting?) {
   >
     <label>
       "Name"
-      <TextField
-        label="Name"
-        original={existing?.name else ""}
-        typed={edit @typed_name}
-        autofocus
-        is_invalid={@is_taken}
-      />
+      <TextField label="Name" draft={edit @name_draft} autofocus is_invalid={@is_taken}/>
     </label>
     if @is_taken {
       <p class="danger" role="alert">"Another setting has that name."</p>
     }
     <label>
       "Default"
-      <TextField label="Default" original={existing?.default else ""} typed={edit @typed_default}/>
+      <TextField label="Default" draft={edit @default_draft}/>
       <small>"It applies wherever no group sets a value, and can't be empty."</small>
     </label>
     if existing is some(setting) {

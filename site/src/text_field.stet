@@ -1,27 +1,33 @@
-import ./rules/typing
+// The fields for a text that may have been imported with line breaks.
+import ./rules/typing { Draft }
 
-// Edits a text that may have been imported with line breaks. typing.meant says what it then holds.
 pub view TextField(
   label: Str,
-  original: Str,
-  edit typed: Text,
+  edit draft: Draft,
   autofocus: Bool = false,
   is_invalid: Bool = false,
 ) {
-  if typing.has_line_break(original) {
-    <textarea
-      aria-label={label}
-      aria-invalid={is_invalid}
-      autofocus={autofocus}
-      value={edit @typed}
-    ></textarea>
-  } else {
+  <TextAreaIfNeeded
+    draft={edit @draft}
+    aria-label={label}
+    aria-invalid={is_invalid}
+    autofocus={autofocus}
+  >
     <input
       aria-label={label}
       aria-invalid={is_invalid}
       autofocus={autofocus}
       autocomplete="off"
-      value={edit @typed}
+      value={edit @draft.typed}
     />
+  </TextAreaIfNeeded>
+}
+
+// `children` is a field of one line, which is drawn unless it would lose the draft's line breaks.
+pub view TextAreaIfNeeded(edit draft: Draft, children: view(), ...textarea) {
+  if @draft.needs_text_area() {
+    <textarea value={edit @draft.typed} ...></textarea>
+  } else {
+    children()
   }
 }

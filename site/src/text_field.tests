@@ -49,6 +49,14 @@ test "adding to a value keeps its line breaks" {
   expect saved_org(tab).settings[0].texts() == ["Staff only\nNo photos!"]
 }
 
+test "typing in a text area chooses to set a value, as typing in a field of one line does" {
+  tab = open_with(org_with(each("Staff only", "Staff only\nNo photos")))
+  tab.click(css(".values .change"))
+  tab.click("Inherit")
+  tab.press_in("New value", "!")
+  expect tab.is_checked("Set a value")
+}
+
 test "typing a letter and deleting it leaves a value or a default as it was" {
   set_time_limit(120s)
   org = org_with(each("one\ntwo", "\n", "\ttab 😀 "))

@@ -6,7 +6,8 @@ import ./form_dialog { FormDialog }
 import ./rules/provenance
 import ./rules/setting { Setting, Value }
 import ./rules/tree { GroupId }
-import ./rules/typing
+import ./rules/typing { Draft }
+import ./text_field { TextAreaIfNeeded }
 import ./workspace
 
 type Choice = inherit | text | empty
@@ -19,13 +20,10 @@ table choice_for(own: Value?) -> Choice {
 
 pub view ValueForm(group: GroupId, setting: Setting) {
   var choice = choice_for(setting.overrides.get(group))
-  var typed: Text = if setting.overrides.get(group) is some(:text(text)) { text } else { "" }
-
-  // The text that the form last put in the field, which is the group's own or a suggestion.
-  var original = @typed
+  var draft = Draft(if setting.overrides.get(group) is some(:text(text)) { text } else { "" })
 
   live in_use = setting.texts()
-  live meant = typing.meant(@typed, @original, offered: @in_use)
+  live meant = @draft.meant(offered: @in_use)
 
   // A blank field could mean either empty or inherited, so the form waits to be told which.
   live is_ready = @choice != :text or not @meant.is_empty()
@@ -36,17 +34,19 @@ pub view ValueForm(group: GroupId, setting: Setting) {
   }
 
   live reach = provenance.reach(workspace.org.tree, setting, group, @own)
-  live suggestions =
-    @in_use.filter(text => text != @typed and unicode.lower(text).contains(unicode.lower(@meant)))
+  live suggestions = @in_use.filter(
+    text => text != @draft.typed and unicode.lower(text).contains(unicode.lower(@meant))
+  )
 
   fn enter(text: Str) {
-    @typed = text
+    @draft.typed = text
     @choice = :text
   }
 
+  // The draft starts over, so that later edits keep the suggestion's line breaks.
   fn pick(text: Str) {
-    @original = text
-    enter(text)
+    @draft = Draft(text)
+    @choice = :text
   }
 
   fn save() {
@@ -70,25 +70,23 @@ pub view ValueForm(group: GroupId, setting: Setting) {
         />
       </Option>
       <Option label="Set a value" choice={:text} chosen={edit @choice}>
-        if typing.has_line_break(@original) {
-          <textarea
-            aria-label="New value"
-            autofocus
-            value={@typed}
-            on.input={enter(value)}
-          ></textarea>
-        } else {
+        <TextAreaIfNeeded
+          draft={edit @draft}
+          aria-label="New value"
+          autofocus
+          on.input={@choice = :text}
+        >
           <combobox.Combobox
             aria-label="New value"
             autofocus
-            text={@typed}
+            text={@draft.typed}
             options={@suggestions}
             on.input={enter(value)}
             on.pick={pick(value)}
           >
             view row(text) { <Chip setting={setting.name} value={:text(text)}/> }
           </combobox.Combobox>
-        }
+        </TextAreaIfNeeded>
       </Option>
       <Option label="Set to empty" choice={:empty} chosen={edit @choice}>
         <Chip setting={setting.name} value={:empty}/>

@@ -1,16 +1,23 @@
+// Editing a text in a field, without changing the parts of it that weren't edited.
 import unicode
 
-// What a field's text stands for, given the text that the form put there. A browser turns each of
-// that one's line breaks into LF, so this turns them back. Spaces at the ends are taken for slips,
+// What's in a field, along with the text that the form put there. Save what it means, and never
+// what's typed, since a browser turns each line break into LF.
+pub type Draft { original: Text, pub typed: Text }
+
+pub fn Draft.new(original: Str) -> Draft { Draft { original, typed: original } }
+
+// The typed text, with the original's kind of line break. Spaces at the ends are taken for slips,
 // unless it's exactly the original or a text that the form offered, such as an imported "$ ".
-pub fn meant(typed: Str, original: Str, offered: [Text] = []) -> Text {
-  text = with_breaks(typed, line_break_of(original))
-  if text == with_breaks(original, line_break_of(original)) { return original }
+pub fn Draft.meant(self, offered: [Text] = []) -> Text {
+  line_break = line_break_of(@original)
+  text = with_breaks(@typed, line_break)
+  if text == with_breaks(@original, line_break) { return @original }
   if offered.has(text) { text } else { unicode.trim(text) }
 }
 
-// Such a text needs a <textarea>, since an <input> would run its lines together.
-pub fn has_line_break(text: Str) -> Bool { text.has('\n') or text.has('\r') }
+// An <input> would run the original's lines together.
+pub fn Draft.needs_text_area(self) -> Bool { @original.has('\n') or @original.has('\r') }
 
 // The one kind of line break that a text has, or else LF.
 fn line_break_of(text: Str) -> Str {

@@ -1,3 +1,7 @@
+fn meant(typed: Str, original: Str, offered: [Text] = []) -> Text {
+  Draft { original, typed }.meant(offered)
+}
+
 // What's in the field, the text that the form put there, and what's meant.
 test meant {
   "a\nb\nc", "a\r\nb"      => "a\r\nb\r\nc"
