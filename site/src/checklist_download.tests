@@ -245,7 +245,7 @@ test "a checklist is unavailable while one of its rows could mean either of two 
     == [["Proxy", "Northwind › Europe › Lisbon › Sales", "eu.proxy", "", "Remove the override"]]
 }
 
-test "namesakes that no row could mean don't hold up a checklist" {
+test "ambiguous groups that no row could mean don't hold up a checklist" {
   set_time_limit(120s)
   tab = open_with_two_sales()
   tidy_branch(tab, "Austin")
@@ -259,7 +259,7 @@ test "namesakes that no row could mean don't hold up a checklist" {
   expect download_rows(tab).size == 20
 }
 
-test "pinning the namesake that a row is about makes the checklist available" {
+test "pinning the ambiguous group that a row is about makes the checklist available" {
   set_time_limit(120s)
   tab = open_tab("/")
   rename(tab, "Marketing", "Sales")
@@ -271,7 +271,7 @@ test "pinning the namesake that a row is about makes the checklist available" {
   expect footer_notes(tab) == [] and download_rows(tab).size == 20
 }
 
-test "a preview and the last tidy that was applied each have their own advice about namesakes" {
+test "a preview and the last tidy that was applied each have their own advice to rename" {
   set_time_limit(120s)
   tab = open_tab("/")
   rename(tab, "Marketing", "Sales")

@@ -64,7 +64,9 @@ view Proposals(tidy: Tidy, scope: Str) {
     }
   </div>
   <footer class="panel-buttons">
-    if tidy.unclear_path is some(path) { <Namesakes path={path} remedy="rename one of them"/> }
+    if tidy.ambiguous_path is some(path) {
+      <AmbiguityNote path={path} remedy="rename one of them"/>
+    }
     <ChecklistButton tidy={tidy}/>
     <CancelButton/>
     <ApplyButton disabled={not tidy.has_steps()}/>
@@ -81,8 +83,8 @@ pub view TidyResult(tidy: Tidy) {
 
   // Done and Undo aren't where Apply was, so that a double click doesn't dismiss the list.
   <footer class="panel-buttons from-start">
-    if tidy.unclear_path is some(path) {
-      <Namesakes path={path} remedy="undo the tidy and then rename one of them"/>
+    if tidy.ambiguous_path is some(path) {
+      <AmbiguityNote path={path} remedy="undo the tidy and then rename one of them"/>
     } else {
       <p class="checklist-note">
         "Download the checklist now. It isn't kept after a reload or another change."
@@ -129,14 +131,14 @@ view ChecklistButton(tidy: Tidy) {
   claim never uses workspace.save
 
   <button
-    disabled={not tidy.has_steps() or tidy.unclear_path is not none}
+    disabled={not tidy.has_steps() or tidy.ambiguous_path is not none}
     on.click={download_checklist(tidy)}
   >
     "Download checklist"
   </button>
 }
 
-view Namesakes(path: Str, remedy: Str) {
+view AmbiguityNote(path: Str, remedy: Str) {
   <p class="checklist-note warning" role="status">
     "The checklist can't tell apart the groups at “"<bdi>{path}</bdi>"”. To download it, {remedy}."
   </p>

@@ -1,4 +1,5 @@
 // The steps of a tidy: preview it, leave some settings out, pin some values, and apply it.
+import ./rules/ambiguity
 import ./rules/checklist_file
 import ./rules/org { Org }
 import ./rules/report { Report }
@@ -13,16 +14,14 @@ pub type Tidy {
   // A preview has one for each setting that could be tidied, even if that's unticked.
   pub readonly reports: List<Report>,
   // The path that makes the checklist unavailable, if there is one.
-  pub readonly unclear_path: Text?,
+  pub readonly ambiguous_path: Text?,
 }
-  claim (@unclear_path is none) == checklist_file.is_clear(@untidy, @outcome)
+  claim (@ambiguous_path is none) == ambiguity.has_no_ambiguous_row(@untidy, @outcome)
 
 pub fn Tidy.has_steps(self) -> Bool { @outcome.override_count() != @untidy.override_count() }
 
 pub fn Tidy.checklist(self) -> Text {
-  if @unclear_path is not none {
-    panic("a checklist is only offered if each row means one group")
-  }
+  if @ambiguous_path is not none { panic("a checklist is only offered if no row is ambiguous") }
 
   checklist_file.encode(@untidy, @outcome)
 }
@@ -45,7 +44,7 @@ pub live spare_count = workspace.org.override_count() - @fully_tidy.override_cou
 // These three are slow and don't depend on the ticks, so they're kept from one tick to the next.
 live all_ticked = if @covers_everything { @fully_tidy } else { tidied(workspace.org, @branch) }
 live proposals = report.reports(workspace.org, @all_ticked)
-live unclear_groups = checklist_file.unclear_groups(workspace.org.tree)
+live ambiguous_groups = ambiguity.ambiguous_groups(workspace.org.tree)
 
 pub live previewed: Tidy = {
   outcome = if @skipped.is_empty() { @all_ticked } else { tidied(workspace.org, @branch, @skipped) }
@@ -53,7 +52,7 @@ pub live previewed: Tidy = {
     untidy: workspace.org,
     outcome,
     reports: @proposals,
-    unclear_path: checklist_file.unclear_path(workspace.org, outcome, @unclear_groups),
+    ambiguous_path: ambiguity.first_ambiguous_path(workspace.org, outcome, @ambiguous_groups),
   }
 }
 

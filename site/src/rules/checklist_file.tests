@@ -1,6 +1,6 @@
 import random
 import ./fixtures { setting_of, tree_of }
-import ./tree { GroupId, Tree }
+import ./tree { Tree }
 
 const heading = "\u{feff}Setting,Group,Before,After,Action\r\n"
 
@@ -124,38 +124,6 @@ test "doing as a row's Action says gives its exact texts, and no cell starts a f
   }
 }
 
-// Group n + 1 has the nth of these parents and names. Each of `changed` loses its override.
-fn unclear_among(groups: [(GroupId, Str)], changed: [GroupId]) -> Text? {
-  var tree = Tree(0, "Top")
-  for at, (parent, name) in groups { tree.add(at + 1, parent, name) }
-  before = Org(tree, [setting_of(changed.map(id => (id, "d")))])
-  unclear_path(before, Org(tree, [setting_of([])]), unclear_groups(tree))
-}
-
-test "a row is unclear if its whole path is another group's, however that comes about" {
-  expect unclear_among([(0, "A"), (0, "A"), (1, "B"), (2, "B")], [3]) == "Top › A › B"
-  expect unclear_among([(0, "A"), (1, "B"), (0, "A › B")], [3]) == "Top › A › B"
-  expect unclear_among([(0, "A ›"), (1, "B"), (0, "A"), (3, "› B")], [2]) == "Top › A › › B"
-
-  expect unclear_among([(0, "A"), (0, "A"), (1, "B"), (2, "C")], [0, 3, 4]) is none
-  expect unclear_among([(0, "A"), (0, "B"), (1, "C"), (2, "C")], [3, 4]) is none
-}
-
-test "names read the same if they differ only in what can't be seen" {
-  for other in ["Évry 2 ", "Évry  2", "Évry\u{a0}2", "Év\u{200b}ry 2", "E\u{301}vry 2"] {
-    expect unclear_among([(0, "Évry 2"), (0, other)], [2]) == "Top › {other}"
-  }
-
-  for other in ["évry 2", "Evry 2", "Évry2"] {
-    expect unclear_among([(0, "Évry 2"), (0, other)], [1, 2]) is none
-  }
-}
-
-test "the unclear path that's given is the first in the checklist's order" {
-  groups = [(0, "A"), (1, "Deep"), (1, "Deep"), (0, "Z"), (0, "Z"), (0, "M"), (0, "M")]
-  expect unclear_among(groups, [1, 2, 4, 7]) == "Top › M"
-}
-
 test "a checklist of 100,000 rows is written within the time limit" {
   set_time_limit(120s)
   width = each(10, 100_000)
@@ -163,5 +131,6 @@ test "a checklist of 100,000 rows is written within the time limit" {
   var repeated = setting_of([])
   for id in 0..100_000 { repeated.set(id, :text("d")) }
   (before, after) = (Org(tree, [repeated]), Org(tree, [setting_of([])]))
-  expect unclear_groups(tree).is_empty() and encode(before, after).lines().size == 100_001
+  expect ambiguity.ambiguous_groups(tree).is_empty()
+    and encode(before, after).lines().size == 100_001
 }

@@ -98,6 +98,11 @@ pub fn Tree.path(self, id: GroupId) -> List<GroupId> {
   path.reversed()
 }
 
+// Their names, as in "Northwind › Europe › Lisbon".
+pub fn Tree.whole_path(self, id: GroupId) -> Text {
+  @path(id).map(level => @name(level)).join(" › ")
+}
+
 // Every group, with each one somewhere after its parent.
 pub fn Tree.top_down(self) -> List<GroupId> {
   claim every id: GroupId { result.has(id) == @has(id) }
