@@ -1,7 +1,8 @@
 // The steps of a move: pick a group, aim it at a new parent, choose whether it carries its values,
 // and make it.
 import widgets/toasts
-import ./rules/moving { Effect, PinOverride }
+import ./rules/move_preview { Effect, PinOverride }
+import ./rules/moving
 import ./rules/tree { GroupId, Move, is_moved }
 import ./workspace { Plan, name_of }
 
@@ -12,13 +13,13 @@ pub live move: Move? = move_for(try @plan)
 pub live parent_name: Text? = name_of((try @move).parent)
 
 pub live effects: List<Effect> = match @move {
-  some(move) if @carries => moving.averted_effects(workspace.org, move)
-  some(move) => moving.effects(workspace.org, move)
+  some(move) if @carries => move_preview.averted_effects(workspace.org, move)
+  some(move) => move_preview.effects(workspace.org, move)
   none => []
 }
 
 pub live pin_overrides: List<PinOverride> = if @move is some(move) and not @carries {
-  moving.pin_overrides(workspace.org, move)
+  move_preview.pin_overrides(workspace.org, move)
 } else {
   []
 }

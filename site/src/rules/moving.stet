@@ -1,176 +1,9 @@
-// What moving a group does to its settings, and how it carries its old values along.
+// The two ways to move a group: inheriting its new values, or carrying its old ones along.
+//
+// `tree` and `setting` are from before the move, and `new_tree` and `new_setting` are from after.
 import ./org { Org }
 import ./setting { Setting, Value, effective }
-import ./tree { GroupId, Move, Name, Tree, is_moved }
-
-// A move that doesn't carry its values changes this setting for these groups.
-pub data Effect { key setting: Name, before: Value, after: Value, groups: List<GroupId> }
-
-// Such a move writes this override at these groups, to keep their pinned values.
-pub data PinOverride { key setting: Name, value: Value, groups: List<GroupId> }
-
-pub fn effects(org: Org, move: Move) -> List<Effect> {
-  require org.tree.allows(move)
-  claim if inheriting(org, move) returns next { lists_changes(result, org, next) }
-
-  // The page says that no value changes if its preview lists no group.
-  claim if inheriting(org, move) returns next and result.sum(effect => effect.groups.size) == 0 {
-    keeps_all_values(org, next)
-  }
-
-  effects_between(org, inheriting(org, move), move)
-}
-
-// What a move that carries its values keeps from changing, whether or not it's pinned.
-pub fn averted_effects(org: Org, move: Move) -> List<Effect> {
-  require org.tree.allows(move)
-  claim if org.tree.moved(move) returns moved and Org(moved, org.settings) returns bare {
-    lists_changes(result, org, bare)
-  }
-
-  effects_between(org, Org(org.tree.moved(move), org.settings), move)
-}
-
-// Every value that changes is listed, all that's listed is true, and no setting is listed twice.
-pub spec fn lists_changes(listed: [Effect], org: Org, next: Org) -> Bool {
-  is_complete = every at, setting in org.settings {
-    every id, _ in org.tree.groups {
-      effective(next.tree, next.settings[at], id) == effective(org.tree, setting, id)
-        or any effect in listed { effect.setting == setting.name and effect.groups.has(id) }
-    }
-  }
-
-  is_true = every effect in listed {
-    any at, setting in org.settings {
-      describes(effect, org.tree, setting, next.tree, next.settings[at])
-    }
-  }
-
-  is_complete and is_true and listed.all_distinct(effect => effect.setting)
-}
-
-fn effects_between(org: Org, next: Org, move: Move) -> List<Effect> {
-  proved require is_moved(org.tree, next.tree, move) and next.settings.size == org.settings.size
-  proved require every at, setting in org.settings {
-    only_adds_old_values(org.tree, setting, next.settings[at])
-  }
-
-  claim lists_changes(result, org, next)
-
-  var found = List<Effect>()
-  for at, setting in org.settings {
-    if effect_on(org.tree, setting, next.tree, next.settings[at], move) is some(effect) {
-      found.push(effect)
-    }
-  }
-
-  found
-}
-
-pub spec fn describes(
-  effect: Effect,
-  tree: Tree,
-  setting: Setting,
-  new_tree: Tree,
-  kept: Setting,
-) -> Bool {
-  effect.setting == setting.name
-    and effect.before != effect.after
-    and not effect.groups.is_empty()
-    and effect.groups.all_distinct(id => id)
-    and every id in effect.groups {
-      tree.has(id)
-        and effective(tree, setting, id) == effect.before
-        and effective(new_tree, kept, id) == effect.after
-    }
-}
-
-fn effect_on(tree: Tree, setting: Setting, new_tree: Tree, kept: Setting, move: Move) -> Effect? {
-  proved require is_moved(tree, new_tree, move) and only_adds_old_values(tree, setting, kept)
-
-  // The preview leaves out no change, and shows none that won't happen.
-  claim every id, _ in tree.groups {
-    if result is some(effect) and effect.groups.has(id) {
-      effective(tree, setting, id) == effect.before
-        and effective(new_tree, kept, id) == effect.after
-    } else {
-      effective(new_tree, kept, id) == effective(tree, setting, id)
-    }
-  } by {
-    changes_with_the_moved_group(setting, kept, tree, new_tree, move, id)
-  }
-
-  claim if result is some(effect) { describes(effect, tree, setting, new_tree, kept) }
-
-  before = setting.value(tree, move.group)
-  after = kept.value(new_tree, move.group)
-  if before == after { return none }
-  groups = tree.groups.keys().filter(id => setting.value(tree, id) != kept.value(new_tree, id))
-  Effect { setting: setting.name, before, after, groups }
-}
-
-pub fn pin_overrides(org: Org, move: Move) -> List<PinOverride> {
-  require org.tree.allows(move)
-  claim if inheriting(org, move) returns next { lists_overrides(result, org, next) }
-
-  moved = inheriting(org, move)
-  var found = List<PinOverride>()
-  for at, setting in org.settings {
-    if pin_override(org.tree, setting, moved.tree, moved.settings[at], move) is some(written) {
-      found.push(written)
-    }
-  }
-
-  found
-}
-
-// Every override that's written is listed, and all that's listed is written.
-pub spec fn lists_overrides(listed: [PinOverride], org: Org, next: Org) -> Bool {
-  (every at, setting in org.settings { has_all_written(listed, setting, next.settings[at]) })
-    and every written in listed {
-      any at, setting in org.settings { is_written(written, setting, next.settings[at]) }
-    }
-}
-
-pub spec fn has_all_written(listed: [PinOverride], setting: Setting, kept: Setting) -> Bool {
-  every id: GroupId {
-    kept.overrides.get(id) == setting.overrides.get(id)
-      or any written in listed { written.setting == setting.name and written.groups.has(id) }
-  }
-}
-
-pub spec fn is_written(written: PinOverride, setting: Setting, kept: Setting) -> Bool {
-  written.setting == setting.name and not written.groups.is_empty() and every id in written.groups {
-    not setting.overrides.has(id) and kept.overrides.get(id) == written.value
-  }
-}
-
-fn pin_override(
-  tree: Tree,
-  setting: Setting,
-  new_tree: Tree,
-  kept: Setting,
-  move: Move,
-) -> PinOverride? {
-  proved require is_moved(tree, new_tree, move)
-    and only_writes_for_pins(tree, setting, new_tree, kept)
-  claim if result is some(written) { is_written(written, setting, kept) }
-  claim every id: GroupId {
-    kept.overrides.get(id) == setting.overrides.get(id)
-      or (result is some(written) and written.groups.has(id))
-  }
-
-  groups = setting.pins.keys().filter(id => kept.overrides.get(id) != setting.overrides.get(id))
-  if groups.is_empty() { return none }
-
-  // They all used to inherit through the moved group, so they all get its old value.
-  value = setting.value(tree, move.group)
-  prove every id in groups { kept.overrides.get(id) == value } by {
-    changes_with_the_moved_group(setting, kept, tree, new_tree, move, tree.parent(id) else id)
-  }
-
-  PinOverride { setting: setting.name, value, groups }
-}
+import ./tree { GroupId, Move, Tree, is_moved }
 
 // The group takes whatever its new parent hands down, except where that would change a pinned
 // value.
@@ -191,29 +24,29 @@ fn with_pins_kept(setting: Setting, tree: Tree, new_tree: Tree) -> Setting {
 
   // It works downwards, since one override may keep the pinned values below it too.
   pins = setting.pins.keys().sorted_by(id => new_tree.depth(id))
-  var kept = setting
+  var new_setting = setting
   for at, id in pins {
     invariant every done in 0..at {
-      is_written_if_needed(tree, setting, new_tree, kept, pins[done])
+      is_written_if_needed(tree, setting, new_tree, new_setting, pins[done])
     }
 
     invariant every other: GroupId {
-      pins[..at].has(other) or kept.overrides.get(other) == setting.overrides.get(other)
+      pins[..at].has(other) or new_setting.overrides.get(other) == setting.overrides.get(other)
     }
 
-    spec earlier = kept
+    spec earlier = new_setting
     value = setting.value(tree, id)
-    if kept.value(new_tree, id) != value { kept.overrides[id] = value }
+    if new_setting.value(new_tree, id) != value { new_setting.overrides[id] = value }
     prove every other: GroupId {
       if new_tree.depth(other) < new_tree.depth(id) {
-        effective(new_tree, kept, other) == effective(new_tree, earlier, other)
+        effective(new_tree, new_setting, other) == effective(new_tree, earlier, other)
       }
     } by {
-      reaches_only_downwards(earlier, kept, new_tree, id, other)
+      reaches_only_downwards(earlier, new_setting, new_tree, id, other)
     }
   }
 
-  kept
+  new_setting
 }
 
 // The group gets an override for each value that it would otherwise lose.
@@ -242,17 +75,19 @@ fn carried(setting: Setting, tree: Tree, new_tree: Tree, move: Move) -> Setting 
   claim keeps_values(tree, setting, new_tree, result) and keeps_overrides(setting, result)
   claim differs_only_at(setting, result, move.group) and identical(result.pins, setting.pins)
 
-  var kept = setting
+  var new_setting = setting
   value = setting.value(tree, move.group)
-  if setting.value(new_tree, move.group) != value { kept.overrides[move.group] = value }
+  if setting.value(new_tree, move.group) != value { new_setting.overrides[move.group] = value }
   prove every id: GroupId {
-    effective(new_tree, kept, id) == effective(tree, setting, id)
+    effective(new_tree, new_setting, id) == effective(tree, setting, id)
   } by {
-    one_override_is_enough(setting, kept, tree, new_tree, move, id)
+    one_override_is_enough(setting, new_setting, tree, new_tree, move, id)
   }
 
-  kept
+  new_setting
 }
+
+// The terms in which the claims are stated
 
 pub spec fn keeps_all_values(org: Org, next: Org) -> Bool {
   next.settings.size == org.settings.size and every at, setting in org.settings {
@@ -260,14 +95,19 @@ pub spec fn keeps_all_values(org: Org, next: Org) -> Bool {
   }
 }
 
-pub spec fn keeps_values(tree: Tree, setting: Setting, new_tree: Tree, kept: Setting) -> Bool {
-  kept.name == setting.name and every id: GroupId {
-    effective(new_tree, kept, id) == effective(tree, setting, id)
+pub spec fn keeps_values(
+  tree: Tree,
+  setting: Setting,
+  new_tree: Tree,
+  new_setting: Setting,
+) -> Bool {
+  new_setting.name == setting.name and every id: GroupId {
+    effective(new_tree, new_setting, id) == effective(tree, setting, id)
   }
 }
 
-pub spec fn keeps_overrides(setting: Setting, kept: Setting) -> Bool {
-  every id, own in setting.overrides { kept.overrides.get(id) == own }
+pub spec fn keeps_overrides(setting: Setting, new_setting: Setting) -> Bool {
+  every id, own in setting.overrides { new_setting.overrides.get(id) == own }
 }
 
 pub spec fn keeps_all_pins(org: Org, next: Org) -> Bool {
@@ -277,9 +117,9 @@ pub spec fn keeps_all_pins(org: Org, next: Org) -> Bool {
 }
 
 // No pin is lost or gained, and no pinned value changes.
-pub spec fn keeps_pins(tree: Tree, setting: Setting, new_tree: Tree, kept: Setting) -> Bool {
-  identical(kept.pins, setting.pins) and every id in setting.pins {
-    effective(new_tree, kept, id) == effective(tree, setting, id)
+pub spec fn keeps_pins(tree: Tree, setting: Setting, new_tree: Tree, new_setting: Setting) -> Bool {
+  identical(new_setting.pins, setting.pins) and every id in setting.pins {
+    effective(new_tree, new_setting, id) == effective(tree, setting, id)
   }
 }
 
@@ -287,11 +127,13 @@ pub spec fn only_writes_for_pins(
   tree: Tree,
   setting: Setting,
   new_tree: Tree,
-  kept: Setting,
+  new_setting: Setting,
 ) -> Bool {
-  kept.name == setting.name
-    and kept.default == setting.default
-    and every id: GroupId { is_written_if_needed(tree, setting, new_tree, kept, id) }
+  new_setting.name == setting.name
+    and new_setting.default == setting.default
+    and every id: GroupId {
+      is_written_if_needed(tree, setting, new_tree, new_setting, id)
+    }
 }
 
 // A pinned group gets its old value just if it would inherit another. Any other is as it was.
@@ -299,46 +141,27 @@ pub spec fn is_written_if_needed(
   tree: Tree,
   setting: Setting,
   new_tree: Tree,
-  kept: Setting,
+  new_setting: Setting,
   id: GroupId,
 ) -> Bool {
   was = effective(tree, setting, id)
   above: Value = if new_tree.parent(id) is some(parent) {
-    effective(new_tree, kept, parent)
+    effective(new_tree, new_setting, parent)
   } else {
-    :text(kept.default)
+    :text(new_setting.default)
   }
 
   is_needed = setting.pins.has(id) and not setting.overrides.has(id) and above != was
-  kept.overrides.get(id) == if is_needed { some(was) } else { setting.overrides.get(id) }
+  new_setting.overrides.get(id) == if is_needed { some(was) } else { setting.overrides.get(id) }
 }
 
-spec fn only_adds_old_values(tree: Tree, setting: Setting, kept: Setting) -> Bool {
-  kept.default == setting.default and every id: GroupId {
-    kept.overrides.get(id) == setting.overrides.get(id)
-      or kept.overrides.get(id) == effective(tree, setting, id)
+pub spec fn differs_only_at(setting: Setting, new_setting: Setting, group: GroupId) -> Bool {
+  new_setting.default == setting.default and every id: GroupId {
+    id == group or new_setting.overrides.get(id) == setting.overrides.get(id)
   }
 }
 
-proof fn changes_with_the_moved_group(
-  setting: Setting,
-  kept: Setting,
-  tree: Tree,
-  new_tree: Tree,
-  move: Move,
-  id: GroupId,
-) {
-  require is_moved(tree, new_tree, move) and only_adds_old_values(tree, setting, kept)
-  decreases tree.depth(id)
-  claim if effective(new_tree, kept, id) != effective(tree, setting, id) {
-    effective(tree, setting, id) == effective(tree, setting, move.group)
-      and effective(new_tree, kept, id) == effective(new_tree, kept, move.group)
-  }
-
-  if tree.parent(id) is some(parent) {
-    changes_with_the_moved_group(setting, kept, tree, new_tree, move, parent)
-  }
-}
+// Lemmas
 
 proof fn reaches_only_downwards(
   setting: Setting,
@@ -361,24 +184,18 @@ proof fn reaches_only_downwards(
 // If the moved group keeps its value, and nothing else is edited, then every group keeps its value.
 proof fn one_override_is_enough(
   setting: Setting,
-  kept: Setting,
+  new_setting: Setting,
   tree: Tree,
   new_tree: Tree,
   move: Move,
   id: GroupId,
 ) {
-  require is_moved(tree, new_tree, move) and differs_only_at(setting, kept, move.group)
-  require effective(new_tree, kept, move.group) == effective(tree, setting, move.group)
+  require is_moved(tree, new_tree, move) and differs_only_at(setting, new_setting, move.group)
+  require effective(new_tree, new_setting, move.group) == effective(tree, setting, move.group)
   decreases tree.depth(id)
-  claim effective(new_tree, kept, id) == effective(tree, setting, id)
+  claim effective(new_tree, new_setting, id) == effective(tree, setting, id)
 
   if tree.parent(id) is some(parent) {
-    one_override_is_enough(setting, kept, tree, new_tree, move, parent)
-  }
-}
-
-pub spec fn differs_only_at(setting: Setting, kept: Setting, group: GroupId) -> Bool {
-  kept.default == setting.default and every id: GroupId {
-    id == group or kept.overrides.get(id) == setting.overrides.get(id)
+    one_override_is_enough(setting, new_setting, tree, new_tree, move, parent)
   }
 }

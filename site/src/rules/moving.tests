@@ -1,4 +1,6 @@
+// The moves are tested along with their previews, which have to agree with them.
 import ./fixtures { Seed, grow, seeds_from, setting_of, tree_of, value_of }
+import ./move_preview { Effect, PinOverride, averted_effects, effects, pin_overrides }
 
 // The top has 1 and 2. Group 3 is under 1, and has 4 and 5.
 fn org_with(overrides: [(GroupId, Str)], pins: [GroupId] = []) -> Org {
