@@ -52,40 +52,47 @@ fn cost_of_writing(own: Value?, wanted: Value?) -> Cost {
 }
 
 // A group that has to keep its value can only write it, or inherit just that.
-fn options_keeping(value: Value, own: Value?, may_inherit: Bool, children: [Options]) -> Options {
-  var holding = Cost {}
-  for child in children { holding = holding.plus(child.cost_under(value)) }
+fn options_keeping(value: Value, own: Value?, must_override: Bool, children: [Options]) -> Options {
+  var cost_below = Cost {}
+  for child in children { cost_below = cost_below.plus(child.cost_under(value)) }
 
   var inheriting = Map<Value, Cost>()
-  if may_inherit { inheriting[value] = holding.plus(cost_of_writing(own, none)) }
-  overriding = holding.plus(cost_of_writing(own, value))
+  if not must_override {
+    inheriting[value] = cost_below.plus(cost_of_writing(own, none))
+  }
+
+  overriding = cost_below.plus(cost_of_writing(own, value))
   Options { best_override: value, overriding, inheriting, inheriting_other: none }
 }
 
+// A free group has `value` now, but may take any value that's in use in its branch.
 fn options_for(value: Value, own: Value?, children: [Options]) -> Options {
+  // What it costs for the group to have each candidate value, or any other, before its own override
+  // is counted.
   changing = Cost { changed_values: 1 }
-  var holding_other = changing
-  for child in children { holding_other = holding_other.plus(child.cost_under_other()) }
+  var other_cost = changing
+  for child in children { other_cost = other_cost.plus(child.cost_under_other()) }
+  var costs = Map<Value, Cost>()
+  costs[value] = other_cost.minus(changing)
 
   // A child only adjusts the cost of the values that it uses, so a wide branch is quick.
-  var holding = Map<Value, Cost>()
-  holding[value] = holding_other.minus(changing)
   for child in children {
     for used, _ in child.inheriting {
-      edit cost = holding.get_or_insert(used, holding_other)
+      edit cost = costs.get_or_insert(used, other_cost)
       cost = cost.plus(child.cost_under(used)).minus(child.cost_under_other())
     }
   }
 
-  overrides = holding.map((held, cost) => (held, cost.plus(cost_of_writing(own, held))))
+  overriding_costs =
+    costs.map((candidate, cost) => (candidate, cost.plus(cost_of_writing(own, candidate))))
   (best_override, overriding) =
-    overrides.min_by(pair => pair.1) else panic("`value` is a candidate")
+    overriding_costs.min_by(pair => pair.1) else panic("`value` is a candidate")
   removing = cost_of_writing(own, none)
   Options {
     best_override,
     overriding,
-    inheriting: Map.of_pairs(holding.map((held, cost) => (held, cost.plus(removing)))),
-    inheriting_other: holding_other.plus(removing),
+    inheriting: Map.of_pairs(costs.map((candidate, cost) => (candidate, cost.plus(removing)))),
+    inheriting_other: other_cost.plus(removing),
   }
 }
 
@@ -106,7 +113,9 @@ pub fn best_values(
     options[id] = if free.has(id) {
       options_for(value, own, below)
     } else {
-      options_keeping(value, own, own is none or not held.has(id), below)
+      // A held group keeps its override, even one that only repeats the value above it.
+      must_override = own is not none and held.has(id)
+      options_keeping(value, own, must_override, below)
     }
   }
 

@@ -10,14 +10,14 @@ fn total(scores: [Score]) -> Score {
   (scores.sum(it => it.0), scores.sum(it => it.1), scores.sum(it => it.2))
 }
 
-// What it takes for one group to have the value `held`, under a parent that has `above`.
-fn score(tree: Tree, setting: Setting, id: GroupId, above: Value, held: Value) -> Score {
+// What it takes for one group to have `value`, under a parent that has `above`.
+fn score(tree: Tree, setting: Setting, id: GroupId, above: Value, value: Value) -> Score {
   stays = setting.pins.has(id) and setting.overrides.has(id)
-  own: Value? = if held == above and not stays { none } else { held }
+  own: Value? = if value == above and not stays { none } else { value }
   (
     Int(own is not none),
     Int(own != setting.overrides.get(id)),
-    Int(held != value_of(tree, setting, id)),
+    Int(value != value_of(tree, setting, id)),
   )
 }
 
@@ -29,14 +29,14 @@ fn best_score(tree: Tree, setting: Setting) -> Score {
     children = tree.groups.keys().filter(child => tree.parent(child) == id)
     may_change = not children.is_empty() and not setting.pins.has(id)
     must_inherit = setting.pins.has(id) and not setting.overrides.has(id)
-    allowed = all_values.filter(held => may_change or held == value_of(tree, setting, id))
+    allowed = all_values.filter(value => may_change or value == value_of(tree, setting, id))
     for above in all_values {
-      scores = allowed.filter_map(held => {
-        if must_inherit and held != above { return none }
-        if children.any(child => not best.has((child, held))) { return none }
+      scores = allowed.filter_map(value => {
+        if must_inherit and value != above { return none }
+        if children.any(child => not best.has((child, value))) { return none }
         some(
           total(
-            [score(tree, setting, id, above, held)] + children.map(child => best[(child, held)])
+            [score(tree, setting, id, above, value)] + children.map(child => best[(child, value)])
           )
         )
       })
@@ -50,9 +50,9 @@ fn best_score(tree: Tree, setting: Setting) -> Score {
 
 fn planned_score(tree: Tree, setting: Setting) -> Score {
   values = best_values(tree, setting, free_groups(tree, setting, setting.pins), setting.pins)
-  total(values.map((id, held) => {
+  total(values.map((id, value) => {
     above = tree.parent(id).map(parent => values[parent]) else :text(setting.default)
-    score(tree, setting, id, above, held)
+    score(tree, setting, id, above, value)
   }))
 }
 

@@ -73,7 +73,7 @@ pub spec fn is_untouched(tree: Tree, before: Setting, after: Setting, id: GroupI
     and after.overrides.get(id) == before.overrides.get(id)
 }
 
-fn tidied_setting(tree: Tree, setting: Setting, outside: Set<GroupId> = Set()) -> Setting {
+fn tidied_setting(tree: Tree, setting: Setting, outside: Set<GroupId>) -> Setting {
   claim keeps_bottom_values(tree, setting, result) and respects_pins(tree, setting, result)
   claim every id, _ in tree.groups {
     if outside.has(id) { is_untouched(tree, setting, result, id) }

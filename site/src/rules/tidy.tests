@@ -1,8 +1,12 @@
 import ./fixtures { Seed, grow, seeds_from, setting_of, tree_of }
 
+fn tidy_whole_tree(tree: Tree, setting: Setting) -> Setting {
+  tidied_setting(tree, setting, outside: Set())
+}
+
 // The top has one office, 1, which has the teams 2 to 5.
 fn tidy_office(overrides: [(GroupId, Str)], pins: [GroupId] = []) -> Setting {
-  tidied_setting(tree_of([0, 1, 1, 1, 1]), setting_of(overrides, pins))
+  tidy_whole_tree(tree_of([0, 1, 1, 1, 1]), setting_of(overrides, pins))
 }
 
 test "a repeated value is lifted, and no higher than it has to be" {
@@ -29,13 +33,13 @@ test "a branch that has nothing to save is left alone while another is tidied" {
   // The top has the teams 1 to 3 and a region, 4. Its one office has the teams 6 and 7.
   tree = tree_of([0, 0, 0, 0, 4, 5, 5])
   setting = setting_of([(1, "a"), (2, "a"), (3, "a"), (6, "b"), (7, "")])
-  expect tidied_setting(tree, setting) == setting_of([(0, "a"), (6, "b"), (7, "")])
+  expect tidy_whole_tree(tree, setting) == setting_of([(0, "a"), (6, "b"), (7, "")])
 }
 
 test "an override stays where it is if another place would be no better" {
   tree = tree_of([0, 0, 0, 0, 4, 4])
   setting = setting_of([(1, "a"), (2, "a"), (3, "a"), (5, "d"), (6, "b")])
-  expect tidied_setting(tree, setting) == setting_of([(0, "a"), (5, "d"), (6, "b")])
+  expect tidy_whole_tree(tree, setting) == setting_of([(0, "a"), (5, "d"), (6, "b")])
 }
 
 test "a pinned override stays, even if it only repeats what's above it" {
@@ -52,7 +56,7 @@ test "a pinned inherited value stops a lift that would change it, or need an ove
 test "a pinned inherited value may come from another level afterwards" {
   // The top has the offices 1 and 2, which have the teams 3 and 4.
   setting = setting_of([(1, ""), (2, "")], pins: [3])
-  expect tidied_setting(tree_of([0, 0, 1, 2]), setting) == setting_of([(0, "")], pins: [3])
+  expect tidy_whole_tree(tree_of([0, 0, 1, 2]), setting) == setting_of([(0, "")], pins: [3])
 }
 
 // Tries every way of giving overrides to the groups from `next` on, and returns the fewest that
@@ -86,7 +90,7 @@ test "no arrangement has fewer overrides" (seeds: [Seed; 7]) {
   set_time_limit(120s)
   (tree, setting) = grow(seeds, has_pins: each(false, true))
   expect fewest_by_search(tree, setting, setting_of([]), 0)
-    == tidied_setting(tree, setting).overrides.size
+    == tidy_whole_tree(tree, setting).overrides.size
 }
 
 test "no arrangement of a branch has fewer overrides" (seed: u64) {
@@ -121,7 +125,7 @@ test "100,000 groups are tidied within the time limit, however wide and varied t
   tree = tree_of(List.filled_by(100_000, at => at / width))
   var setting = setting_of([(0, "needed by nobody")])
   for id in 1..=100_000 { setting.set(id, :text("code {id % variety}")) }
-  expect tidied_setting(tree, setting).overrides.size < setting.overrides.size
+  expect tidy_whole_tree(tree, setting).overrides.size < setting.overrides.size
 }
 
 test "100,000 groups are tidied within the time limit, with many pins and in a branch" {
