@@ -21,7 +21,7 @@ pub fn ambiguous_groups(tree: Tree) -> Set<GroupId> {
           and (first == done or (ambiguous.has(first) and ambiguous.has(done))))
     }
 
-    invariant every found in ambiguous { is_ambiguous(tree, found) }
+    invariant every found in ambiguous { tree.has(found) and is_ambiguous(tree, found) }
 
     first = first_with.get_or_insert(as_read(tree.whole_path(id)), id)
     if first != id {
@@ -57,7 +57,7 @@ spec fn is_ambiguous(tree: Tree, group: GroupId) -> Bool {
 }
 
 pub spec fn are_exactly_the_ambiguous_groups(found: Set<GroupId>, tree: Tree) -> Bool {
-  every id, _ in tree.groups { found.has(id) == is_ambiguous(tree, id) }
+  every id: GroupId { found.has(id) == (tree.has(id) and is_ambiguous(tree, id)) }
 }
 
 // No override changes at an ambiguous group.

@@ -18,6 +18,10 @@ pub fn tidied(org: Org, branch: GroupId, skipped: [Text] = []) -> Org {
 
   claim result.override_count() <= org.override_count()
   claim every at, setting in org.settings {
+    result.settings[at].overrides.size <= setting.overrides.size
+  }
+
+  claim every at, setting in org.settings {
     if skipped.has(setting.name) { identical(result.settings[at], setting) }
   }
 
